@@ -1,0 +1,14 @@
+<style>
+  body { margin: 0; font: 15px/1.5 system-ui, sans-serif; color: #1c2430; background: #fff; }
+  header { padding: 0.7rem 1.5rem; background: #1c2430; }
+  header a { color: #fff; font-weight: 600; text-decoration: none; }
+  main { max-width: 70rem; margin: 0 auto; padding: 0 1.5rem 3rem; }
+  h1 { overflow-wrap: anywhere; }
+  h2 { margin-top: 2rem; }
+  a { color: #1457b8; }
+  table { display: block; overflow-x: auto; border-collapse: collapse; font-variant-numeric: tabular-nums; }
+  th, td { padding: 0.25rem 0.7rem; border-bottom: 1px solid #dde2e8; text-align: right; }
+  th:first-child, td:first-child { text-align: left; }
+  thead th { vertical-align: bottom; background: #f3f5f8; }
+  .problem { padding: 0.6rem 1rem; border-left: 4px solid #c62828; background: #fdecea; }
+</style>
