@@ -1,0 +1,114 @@
+// The two-rate three-color marker of RFC 2698.
+import ./bucket { BitsPerSecond, Bucket, BurstBytes, Nanoseconds }
+import ./trace { Color, Packet, Trace }
+
+pub table Mode | title: Str {
+  blind        | "color-blind"
+  aware        | "color-aware"
+}
+
+pub data Settings {
+  committed_rate: BitsPerSecond,
+  committed_burst: BurstBytes,
+  peak_rate: BitsPerSecond,
+  peak_burst: BurstBytes,
+  mode: Mode,
+} where committed_rate <= peak_rate
+
+// The tokens in each bucket.
+pub data Levels { committed: Int, peak: Int }
+
+// A packet's color, the levels that it found when it arrived, and those that it left behind.
+pub data Mark { color: Color, found: Levels, left: Levels }
+
+spec fn Levels.fit(self, settings: Settings) -> Bool {
+  0 <= @committed <= settings.committed_burst and 0 <= @peak <= settings.peak_burst
+}
+
+spec fn is_promotion(incoming: Color?, marked: Color) -> Bool {
+  (incoming == :yellow and marked == :green) or (incoming == :red and marked != :red)
+}
+
+// Returns a mark for each packet. Both buckets are full when the first one arrives.
+pub fn mark(trace: Trace, settings: Settings) -> List<Mark> uses nothing {
+  claim result.size == trace.packets.size
+  claim every each in result { each.found.fit(settings) and each.left.fit(settings) }
+  claim if settings.mode == :aware {
+    every i in 0..result.size { not is_promotion(trace.packets[i].incoming, result[i].color) }
+  }
+
+  var committed = Bucket.full(settings.committed_rate, settings.committed_burst)
+  var peak = Bucket.full(settings.peak_rate, settings.peak_burst)
+  var marks = List<Mark>()
+  marks.reserve(trace.packets.size)
+  for at, packet in trace.packets {
+    elapsed = if at == 0 { 0 } else { packet.time - trace.packets[at - 1].time }
+    marks.push(mark_packet(edit committed, edit peak, settings.mode, elapsed, packet))
+  }
+
+  marks
+}
+
+fn mark_packet(
+  edit committed: Bucket,
+  edit peak: Bucket,
+  mode: Mode,
+  elapsed: Nanoseconds,
+  packet: Packet,
+) -> Mark {
+  committed.refill(elapsed)
+  peak.refill(elapsed)
+  found = Levels { committed: committed.tokens, peak: peak.tokens }
+
+  incoming: Color = if mode == :aware { packet.incoming else :green } else { :green }
+  color = color_for(incoming, packet.size <= peak.tokens, packet.size <= committed.tokens)
+  if color != :red { peak.spend(packet.size) }
+  if color == :green { committed.spend(packet.size) }
+
+  Mark { color, found, left: Levels { committed: committed.tokens, peak: peak.tokens } }
+}
+
+table color_for(incoming: Color, fits_peak: Bool, fits_committed: Bool) -> Color {
+  :red    | _     | _     => :red
+  _       | false | _     => :red
+  :yellow | _     | _     => :yellow
+  _       | _     | false => :yellow
+  :green  | true  | true  => :green
+}
+
+pub data Tally { packets: Size = 0, bytes: Size = 0 }
+pub data Totals { green: Tally = Tally {}, yellow: Tally = Tally {}, red: Tally = Tally {} }
+
+pub fn Totals.of_color(self, color: Color) -> Tally {
+  match color {
+    :green => @green
+    :yellow => @yellow
+    :red => @red
+  }
+}
+
+pub fn Totals.packets(self) -> Int { @green.packets + @yellow.packets + @red.packets }
+
+pub fn add_up(packets: [Packet], marks: [Mark]) -> Totals {
+  require marks.size == packets.size
+  claim result.packets() == packets.size
+  claim result.green.packets == marks.count(each => each.color == :green)
+  claim result.yellow.packets == marks.count(each => each.color == :yellow)
+  claim result.red.packets == marks.count(each => each.color == :red)
+
+  var totals = Totals {}
+  for at, each in marks {
+    match each.color {
+      :green => totals.green.add(packets[at])
+      :yellow => totals.yellow.add(packets[at])
+      :red => totals.red.add(packets[at])
+    }
+  }
+
+  totals
+}
+
+fn Tally.add(edit self, packet: Packet) {
+  @packets += 1
+  @bytes += packet.size
+}
