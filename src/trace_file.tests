@@ -1,0 +1,50 @@
+test "reads each way of writing a packet" {
+  text = "\u{feff}# time size color\r\n0 1500\r\n\r\n  7\t 64  Yellow # late\n7, 40, RED\n8,1,\n9,2"
+  expect parse(text).packets == [
+    Packet { time: 0, size: 1500 },
+    Packet { time: 7, size: 64, incoming: :yellow },
+    Packet { time: 7, size: 40, incoming: :red },
+    Packet { time: 8, size: 1 },
+    Packet { time: 9, size: 2 },
+  ]
+}
+
+test "reads the largest time and size" {
+  expect parse("9223372036854775807 4294967295").packets
+    == [Packet { time: Int.max_value(), size: max_packet_bytes }]
+}
+
+expect parse("") fails :empty
+expect parse("# nothing\n\n") fails :empty
+expect parse("# note\n\n5") fails :line(3, :fields)
+expect parse("5 64 red extra") fails :line(1, :fields)
+expect parse("5,,red") fails :line(1, :fields)
+expect parse("5 64\r6 64\r7 64") fails :line(1, :fields)
+expect parse("-1 64") fails :line(1, :time)
+expect parse("0.5 64") fails :line(1, :time)
+expect parse("9223372036854775808 64") fails :line(1, :time)
+expect parse("5 0") fails :line(1, :size)
+expect parse("5 4294967296") fails :line(1, :size)
+expect parse("1,500 64") fails :line(1, :size)
+expect parse("5 64 blue") fails :line(1, :color)
+expect parse("5 64\n4 64") fails :line(2, :out_of_order)
+expect parse("1 1\n2 1", packet_limit: 2).packets.size == 2
+expect parse("1 1\n2 1\n3 1", packet_limit: 2) fails :line(3, :too_many_packets)
+
+test "packets read back as they were written" (first: Packet, others: List<Packet>) {
+  separator = each(" ", "\t", ",", " , ")
+  packets = (others + [first]).sorted_by(packet => packet.time)
+  lines = packets.map(packet => {
+    "{packet.time}{separator}{packet.size}{separator}{packet.incoming?.name else ""}"
+  })
+
+  expect parse(lines.join("\n")).packets == packets
+}
+
+test "a damaged line is read or refused, and never skipped" (noise: List<u8>, at: u8) {
+  line = "20 1500 red".bytes
+  cut = at % line.size
+  contents = concat(["10 64\n", line[..cut + 1], noise, line[cut + 1..], "\n"])
+  trace = parse(contents) catch _ { return }
+  expect trace.packets.size >= 2
+}
