@@ -1,5 +1,6 @@
 // These tests run the real server on a simulated network, disk and clock.
-import server/scenarios { Reply, anonymous }
+import multipart
+import server/scenarios { Reply, anonymous, power_loss, start }
 
 with scenarios
 
@@ -7,10 +8,65 @@ fn with_server(scene: fn()) { scenarios.run(main, scene) }
 
 fn get(path: Str) -> Reply { anonymous().get(path) }
 
+fn upload(name: Str, contents: Str) -> Reply {
+  form = multipart.encode([:file("trace", name, "text/plain", contents)])
+  anonymous()
+    .with_header("content-type", form.content_type)
+    .call_with_bytes("POST", "/traces", form.body)
+}
+
+const sample = "0 100\n0 100 green\n0 100\n50000000 100 red\n100000000 100 yellow\n"
+
+// Returns the path of the new trace.
+fn upload_sample() -> Text { upload("sample.txt", sample).header("location") }
+
 test "a new bench has no traces, and a wrong address gets a page" {
   with_server(() => {
     expect get("/").body.contains("There are no traces here.")
     missing = get("/nowhere")
     expect missing.status() == 404 and missing.header("content-type").starts_with("text/html")
+  })
+}
+
+test "an uploaded trace is listed, and outlasts a power failure" {
+  with_server(() => {
+    trace = upload_sample()
+    power_loss()
+    start([])
+    expect get("/").body.contains(trace)
+    expect get(trace).body.contains("5 packets")
+    expect get("{trace}/original").body == sample
+    expect get("/traces/unknown").status() == 404
+  })
+}
+
+test "a bad upload is explained, and isn't saved" {
+  with_server(() => {
+    unsorted = upload("unsorted.txt", "5 64\n4 64\n")
+    expect unsorted.status() == 400 and unsorted.contains("Line 2: this packet's time is earlier")
+    expect upload("empty.txt", "").contains("The trace has no packets.")
+    expect upload("n".repeat(256), sample).status() == 400
+    expect anonymous().post("/traces", "trace=0+64", :form).status() == 415
+    expect get("/").body.contains("There are no traces here.")
+  })
+}
+
+test "a file's name can't add markup to a page" {
+  with_server(() => {
+    trace = upload("<script>.txt", sample).header("location")
+    for page in [get("/"), get(trace)] {
+      expect page.body.contains("&lt;script&gt;.txt") and not page.body.contains("<script>")
+    }
+  })
+}
+
+test "older traces are on the next page" {
+  with_server(() => {
+    oldest = upload_sample()
+    for _ in 0..50 { _ = upload_sample() }
+    first_page = get("/").body
+    expect not first_page.contains(oldest)
+    cursor = first_page.split_text("/?cursor=").last()?.split('\'').first() else panic("no link")
+    expect get("/?cursor={cursor}").body.contains(oldest)
   })
 }

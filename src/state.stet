@@ -1,4 +1,5 @@
 // The stored data, and the rules that every change to it has to pass.
+import error
 import server/attachments
 import server/saved_state { Tx }
 import server/store
@@ -13,6 +14,10 @@ pub type State {
 }
 
 pub State is store.Tables
+
+pub fn State.upload(self, id: Str) -> Upload {
+  @traces.get(id) else fail error.not_found("There's no such trace.")
+}
 
 pub const database = saved_state.Database<State>.new()
 

@@ -10,5 +10,9 @@
   th, td { padding: 0.25rem 0.7rem; border-bottom: 1px solid #dde2e8; text-align: right; }
   th:first-child, td:first-child { text-align: left; }
   thead th { vertical-align: bottom; background: #f3f5f8; }
+  input, select, button { font: inherit; }
+  button { padding: 0.25rem 1rem; cursor: pointer; }
+  .panel { display: flex; flex-wrap: wrap; gap: 1rem; align-items: end; padding: 1rem; background: #f3f5f8; }
+  .panel label { display: grid; }
   .problem { padding: 0.6rem 1rem; border-left: 4px solid #c62828; background: #fdecea; }
 </style>

@@ -1,19 +1,117 @@
-// The routes for traces.
+// The routes that upload, list and show traces.
 import markup
-import server/http { Anyone, Request, Response }
+import multipart
+import streams
+import server/attachments
+import server/http { Anyone, NoLimit, Request, Response }
+import server/rules
 import server/verbs { Verbs }
+import ./heavy
 import ./layout
-import ./state { database, State, Upload }
+import ./state { database, Name, State, Upload }
+import ./trace_file
 
 const traces_per_page = 50
 
-pub fn add_routes(edit router: http.Router<()>) { router.read("GET /", list) }
+// There are no accounts, so all uploads count against one quota.
+const quota_owner = "bench"
+
+// Room for the rest of a form that has the largest trace.
+const form_overhead = 65_536
+
+pub fn add_routes(edit router: http.Router<()>) {
+  router.read("GET /", list)
+  router.read("GET /traces/:id", show)
+  router.stream("GET /traces/:id/original", download_original)
+  upload_options = http.Options {
+    ..heavy.options(),
+    max_body: trace_file.max_bytes + form_overhead,
+  }
+
+  router.with(upload_options, group => group.write("POST /traces", add))
+}
 
 data Listing is http.Query { cursor: Text = "" }
 
 fn list(_: Anyone, request: Request, listing: Listing) -> Response {
   traces = database.read(request, state => trace_table(state, listing.cursor))
-  layout.respond(200, "Traces", traces)
+  layout.respond(200, "Traces", "{upload_form()}{traces}")
+}
+
+fn add(_: Anyone<NoLimit>, request: Request, form: multipart.Form) -> Response {
+  sent = form.file("trace") else return refuse_upload(400, "Choose a trace file.")
+  name = Name.of(sent.header.client_file_name)
+    else return refuse_upload(400, "The file's name can have at most 255 characters.")
+  if sent.content.size > trace_file.max_bytes {
+    return refuse_upload(413, "A trace file can have at most {trace_file.max_bytes >> 20} MiB.")
+  }
+
+  packet_count = match heavy.in_turn(() => request.compute(() => examine(sent.content))) {
+    :packets(count) => count
+    :invalid(invalid) => return refuse_upload(400, invalid.message())
+  }
+
+  var at: Size = 0
+  id = attachments.create(
+    rules.no_caller(),
+    quota_owner,
+    database.upload_folder(),
+    trace_file.max_bytes,
+    () => streams.next_from(sent.content, edit at),
+    database,
+    (state, tx, file) => {
+      new_id = tx.new_id()
+      state.traces.insert(new_id, Upload { name, file, packet_count, uploaded_at: tx.now })
+      new_id
+    },
+  )
+
+  http.redirect("/traces/{id}")
+}
+
+type Examined = packets(Size) | invalid(trace_file.Invalid)
+
+fn examine(contents: [u8]) -> Examined {
+  trace = trace_file.parse(contents) catch invalid { return :invalid(invalid) }
+  :packets(trace.packets.size)
+}
+
+fn refuse_upload(status: u16, message: Str) -> Response {
+  layout.respond(status, "The trace wasn't saved", "{layout.problem(message)}{upload_form()}")
+}
+
+fn show(_: Anyone, request: Request, id: Str) -> Response {
+  upload = database.read(request, state => state.upload(id))
+  layout.respond(200, upload.name, """
+    <p>{upload.packet_count.with_noun("packet")}, uploaded {layout.date_and_time(upload.uploaded_at)}.
+    <a href="/traces/{id}/original">Download the original</a></p>
+    """)
+}
+
+fn download_original(_: Anyone, edit out: http.Stream, request: Request, id: Str) {
+  upload = database.read(request, state => state.upload(id))
+  attachments.send(
+    request,
+    database.upload_folder(),
+    upload.file,
+    "text/plain",
+    upload.name,
+    edit out,
+  )
+}
+
+fn upload_form() -> Html {
+  """
+    <form class="panel" method="post" action="/traces" enctype="multipart/form-data">
+    <label>Trace file <input type="file" name="trace" required></label>
+    <button>Upload</button>
+    </form>
+    <p>Write a line for each packet, in the order that they arrived. A trace can have
+    {trace_file.max_packets.with_commas()} packets, and {trace_file.max_bytes >> 20} MiB.</p>
+    <pre># time in nanoseconds, size in bytes, optional color
+    0       1500
+    120000  64    yellow</pre>
+    """
 }
 
 fn trace_table(state: State, cursor: Str) -> Html {
