@@ -1,7 +1,13 @@
-// Limits on requests that work through a whole trace.
+// Work on a whole trace, and the limits on the requests that do it.
+import codec
 import error
+import sha256
+import server/blobs
 import server/http
 import server/slots
+import ./state { database, Upload }
+import ./trace { Trace }
+import ./trace_file
 
 // The largest trace takes over 100 MB while it's being marked, so only a few are handled at once.
 const max_at_once = 4
@@ -11,4 +17,27 @@ pub fn options() -> http.Options { http.Options { cpu: 10s, time_limit: 60s } }
 pub fn in_turn<R, E>(work: fn() -> R fails E) -> R {
   slots.run_when_free("traces", () => max_at_once, 30s, work)
     else fail error.unavailable("too many traces are being worked on")
+}
+
+// Reads a saved trace's packets, and returns what `work` makes of them.
+pub fn with_trace<R: Copy + Owned>(
+  request: http.Request,
+  upload: Upload,
+  work: pure fn(Trace) -> R fails error.Error,
+) -> R {
+  in_turn(() => {
+    var contents = List<u8>()
+    blob = upload.file.blob
+    blobs.read(database.upload_folder(), blob, 0, blob.size, chunk => contents.extend(chunk))
+    request.compute(() => work(parse_saved(upload, contents)))
+  })
+}
+
+// Colors are worked out again for each page, so a damaged file would silently change a run's.
+fn parse_saved(upload: Upload, contents: [u8]) -> Trace {
+  if codec.hex(sha256.sha256(contents)) != upload.file.sha256 {
+    fail error.failed("a trace's file has changed on disk", :damaged, :store)
+  }
+
+  trace_file.parse(contents) catch _ { panic("a trace is parsed before it's saved") }
 }

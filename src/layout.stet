@@ -35,3 +35,9 @@ pub fn problem(message: Str) -> Html { "<p class='problem' role='alert'>{message
 pub fn date_and_time(moment: Moment) -> Text {
   "{time.format(moment).first_bytes(16).replace("T", " ")} UTC"
 }
+
+pub fn number_cells(numbers: [Int]) -> List<Html> {
+  var cells = List<Html>()
+  for number in numbers { cells.push("<td>{number.with_commas()}</td>") }
+  cells
+}

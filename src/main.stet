@@ -9,11 +9,13 @@ import server/config
 import server/http
 import server/saved_state
 import ./layout
+import ./runs
 import ./state { database }
 import ./traces
 
 fn add_routes(edit router: http.Router<()>) {
   traces.add_routes(edit router)
+  runs.add_routes(edit router)
   router.health("/healthz", () => true)
 }
 

@@ -1,5 +1,6 @@
 // These tests run the real server on a simulated network, disk and clock.
 import multipart
+import tasks
 import server/scenarios { Reply, anonymous, power_loss, start }
 
 with scenarios
@@ -19,6 +20,24 @@ const sample = "0 100\n0 100 green\n0 100\n50000000 100 red\n100000000 100 yello
 
 // Returns the path of the new trace.
 fn upload_sample() -> Text { upload("sample.txt", sample).header("location") }
+
+// The committed bucket earns a byte each millisecond, and the peak bucket two.
+fn slow_link(mode: Str) -> Text {
+  "committed_rate=8000&committed_burst=100&peak_rate=16000&peak_burst=200&mode={mode}"
+}
+
+fn post_run(trace: Str, form: Str) -> Reply { anonymous().post("{trace}/runs", form, :form) }
+
+// Returns the path of the new run.
+fn run_in(trace: Str, mode: Str) -> Text { post_run(trace, slow_link(mode)).header("location") }
+
+// Returns the text of each of a page's table rows, with a space between its cells.
+fn rows_of(path: Str) -> List<Text> {
+  get(path).body.split_text("<tr").list()[1..].map(row => {
+    texts = row.cut_text("</tr>").0.split('<').filter_map(piece => piece.cut('>').1)
+    texts.join(" ").words().list().join(" ")
+  })
+}
 
 test "a new bench has no traces, and a wrong address gets a page" {
   with_server(() => {
@@ -68,5 +87,38 @@ test "older traces are on the next page" {
     expect not first_page.contains(oldest)
     cursor = first_page.split_text("/?cursor=").last()?.split('\'').first() else panic("no link")
     expect get("/?cursor={cursor}").body.contains(oldest)
+  })
+}
+
+test "a run is saved, and listed with its settings and counts" {
+  with_server(() => {
+    trace = upload_sample()
+    expect run_in(trace, "blind") == "{trace}/runs/1"
+    expect run_in(trace, "aware") == "{trace}/runs/2"
+    power_loss()
+    start([])
+    expect rows_of(trace)[1..] == [
+      "Run 2 color-aware 8,000 100 16,000 200 1 2 2",
+      "Run 1 color-blind 8,000 100 16,000 200 2 2 1",
+    ]
+    expect post_run("/traces/unknown", slow_link("blind")).status() == 404
+  })
+}
+
+test "bad settings come back as they were typed, and aren't saved" {
+  with_server(() => {
+    trace = upload_sample()
+    refused = post_run(trace, slow_link("aware").replace("16000", "7999"))
+    expect refused.status() == 400 and refused.contains("can't be below the committed rate")
+    expect refused.body.contains(`value="7999"`) and refused.body.contains("'aware' selected")
+    expect get(trace).contains("hasn't been run yet")
+  })
+}
+
+test "runs that are made at once get their own numbers" {
+  with_server(() => {
+    trace = upload_sample()
+    paths = simulate(only: [], () => tasks.map_index(3, _ => run_in(trace, "blind")))
+    expect paths.sorted() == [1, 2, 3].map(number => "{trace}/runs/{number}")
   })
 }

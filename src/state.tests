@@ -1,14 +1,34 @@
 // Each test breaks a rule in `State.rules` on purpose, so that it's noticed if one is weakened.
 import server/attachments { fake_file }
+import ./marker { Tally }
 
 fn upload_of(contents: Str) -> Upload {
   Upload { name: "a", file: fake_file(contents), packet_count: 1, uploaded_at: Moment.epoch() }
 }
 
-// Returns whether the rules allow `change` to a state that has the one-packet trace "t".
+fn run_with(green: Size, red: Size) -> Run {
+  Run {
+    settings: Settings {
+      committed_rate: 1,
+      committed_burst: 1,
+      peak_rate: 1,
+      peak_burst: 1,
+      mode: :blind,
+    },
+    totals: Totals { green: Tally { packets: green }, red: Tally { packets: red } },
+  }
+}
+
+// It has the one-packet trace "t", with one run.
+fn small_state() -> State {
+  var state = State {}
+  state.traces.insert("t", upload_of("0 100"))
+  state.runs.insert(("t", 1), run_with(1, 0))
+  state
+}
+
 fn allows(change: fn(edit State)) -> Bool {
-  var before = State {}
-  before.traces.insert("t", upload_of("0 100"))
+  before = small_state()
   var after = copy before, tx = saved_state.fake_tx("", Moment.epoch())
   change(edit after)
   saved_state.run_rules(before, after, edit tx)
@@ -18,4 +38,21 @@ fn allows(change: fn(edit State)) -> Bool {
 test "a saved trace never changes" {
   expect allows(state => state.traces.insert("u", upload_of("0 200")))
   expect not allows(state => state.traces.put("t", upload_of("0 200")))
+}
+
+test "a saved run never changes" {
+  expect not allows(state => state.runs.put(("t", 1), run_with(0, 1)))
+}
+
+test "a new run's counts add up to its trace's packets" {
+  expect allows(state => state.runs.insert(("t", 2), run_with(0, 1)))
+  expect not allows(state => state.runs.insert(("t", 2), run_with(1, 1)))
+  expect not allows(state => state.runs.insert(("t", 2), run_with(0, 0)))
+  expect not allows(state => state.runs.insert(("unknown", 1), run_with(0, 1)))
+}
+
+test "runs are numbered in order, up to the limit" {
+  var state = small_state()
+  expect state.add_run("t", run_with(1, 0), limit: 2) == 2
+  expect state.add_run("t", run_with(1, 0), limit: 2) fails error.Error { status: 409, .. }
 }

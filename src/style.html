@@ -14,5 +14,6 @@
   button { padding: 0.25rem 1rem; cursor: pointer; }
   .panel { display: flex; flex-wrap: wrap; gap: 1rem; align-items: end; padding: 1rem; background: #f3f5f8; }
   .panel label { display: grid; }
+  input[type=number] { width: 10.5rem; }
   .problem { padding: 0.6rem 1rem; border-left: 4px solid #c62828; background: #fdecea; }
 </style>

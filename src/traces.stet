@@ -8,7 +8,8 @@ import server/rules
 import server/verbs { Verbs }
 import ./heavy
 import ./layout
-import ./state { database, Name, State, Upload }
+import ./settings_form
+import ./state { database, Name, Run, State, Upload }
 import ./trace_file
 
 const traces_per_page = 50
@@ -81,11 +82,49 @@ fn refuse_upload(status: u16, message: Str) -> Response {
 }
 
 fn show(_: Anyone, request: Request, id: Str) -> Response {
-  upload = database.read(request, state => state.upload(id))
+  (upload, runs) = database.read(request, state => (state.upload(id), run_table(state, id)))
   layout.respond(200, upload.name, """
     <p>{upload.packet_count.with_noun("packet")}, uploaded {layout.date_and_time(upload.uploaded_at)}.
     <a href="/traces/{id}/original">Download the original</a></p>
+    <h2>New run</h2>
+    {settings_form.suggested().html(id)}
+    <h2>Runs</h2>
+    {runs}
     """)
+}
+
+fn run_table(state: State, id: Str) -> Html {
+  var rows = List<Html>()
+  for row in state.runs.all().under(id).reversed() {
+    rows.push(run_row(id, row.key().1, row.value()))
+  }
+
+  if rows.is_empty() { return "<p>This trace hasn't been run yet.</p>" }
+
+  """
+    <table>
+    <thead><tr><th>Run</th><th>Mode</th><th>Committed rate (bit/s)</th><th>Committed burst (bytes)</th>
+    <th>Peak rate (bit/s)</th><th>Peak burst (bytes)</th><th>Green</th><th>Yellow</th><th>Red</th></tr></thead>
+    <tbody>{rows}</tbody>
+    </table>
+    """
+}
+
+fn run_row(id: Str, number: Int, run: Run) -> Html {
+  Run { settings, totals } = run
+  numbers = layout.number_cells([
+    settings.committed_rate,
+    settings.committed_burst,
+    settings.peak_rate,
+    settings.peak_burst,
+    totals.green.packets,
+    totals.yellow.packets,
+    totals.red.packets,
+  ])
+
+  """
+    <tr><td><a href="/traces/{id}/runs/{number}">Run {number}</a></td><td>{settings.mode.title}</td>{numbers}</tr>
+    """
 }
 
 fn download_original(_: Anyone, edit out: http.Stream, request: Request, id: Str) {
