@@ -122,3 +122,46 @@ test "runs that are made at once get their own numbers" {
     expect paths.sorted() == [1, 2, 3].map(number => "{trace}/runs/{number}")
   })
 }
+
+test "a run's page has its totals, and each packet's color and levels" {
+  with_server(() => {
+    trace = upload_sample()
+    rows = rows_of(run_in(trace, "aware"))
+    expect rows[1..5] == [
+      "green 1 (20.0%) 100 (20.0%)",
+      "yellow 2 (40.0%) 200 (40.0%)",
+      "red 2 (40.0%) 200 (40.0%)",
+      "Total 5 500",
+    ]
+    expect rows[6..] == [
+      "1 0 100 – green 100 0 200 100",
+      "2 0 100 green yellow 0 0 100 0",
+      "3 0 100 – red 0 0 0 0",
+      "4 50,000,000 100 red red 50 50 100 100",
+      "5 100,000,000 100 yellow yellow 100 100 200 100",
+    ]
+    expect get("{trace}/runs/2").status() == 404
+  })
+}
+
+test "the same settings give the same colors, even after a restart" {
+  with_server(() => {
+    mode = each("blind", "aware")
+    trace = upload_sample()
+    first = rows_of(run_in(trace, mode))
+    power_loss()
+    start([])
+    expect rows_of(run_in(trace, mode)) == first
+  })
+}
+
+test "a long run is shown a page at a time, and the buckets carry on across pages" {
+  with_server(() => {
+    trace = upload("long.txt", "0 1\n".repeat(201)).header("location")
+    run = run_in(trace, "blind")
+    expect rows_of(run).last() == "200 0 1 – yellow 0 0 1 0" and get(run).contains("?from=201")
+    expect rows_of("{run}?from=201")[6..] == ["201 0 1 – red 0 0 0 0"]
+    expect get("{run}?from=201").contains("?from=1#")
+    expect get("{run}?from=202").status() == 404 and get("{run}?from=0").status() == 400
+  })
+}

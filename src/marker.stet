@@ -88,6 +88,7 @@ pub fn Totals.of_color(self, color: Color) -> Tally {
 }
 
 pub fn Totals.packets(self) -> Int { @green.packets + @yellow.packets + @red.packets }
+pub fn Totals.bytes(self) -> Int { @green.bytes + @yellow.bytes + @red.bytes }
 
 pub fn add_up(packets: [Packet], marks: [Mark]) -> Totals {
   require marks.size == packets.size

@@ -6,11 +6,16 @@ import server/verbs { Verbs }
 import ./heavy
 import ./layout
 import ./marker
+import ./paging { PacketNumber }
+import ./run_page
 import ./settings_form { SettingsForm }
 import ./state { database, Run }
 
 pub fn add_routes(edit router: http.Router<()>) {
-  router.with(heavy.options(), group => { group.write("POST /traces/:id/runs", add) })
+  router.with(heavy.options(), group => {
+    group.write("POST /traces/:id/runs", add)
+    group.read("GET /traces/:id/runs/:number", show)
+  })
 }
 
 fn add(_: Anyone<NoLimit>, request: Request, id: Str, form: SettingsForm) -> Response {
@@ -28,4 +33,22 @@ fn add(_: Anyone<NoLimit>, request: Request, id: Str, form: SettingsForm) -> Res
     number = state.add_run(id, Run { settings, totals })
     http.redirect("/traces/{id}/runs/{number}")
   })
+}
+
+data Position is http.Query { from: PacketNumber = 1 }
+
+fn show(_: Anyone, request: Request, id: Str, number: Int, position: Position) -> Response {
+  (upload, run) = database.read(request, state => (state.upload(id), state.run(id, number)))
+  results = heavy.with_trace(request, upload, trace => {
+    run_page.results(id, trace, run.settings, position.from)
+  })
+
+  layout.respond(
+    200,
+    "Run {number} of {upload.name}",
+    """
+      <nav><a href="/traces/{id}">All runs of this trace</a></nav>
+      {results}
+      """,
+  )
 }

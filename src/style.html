@@ -15,5 +15,11 @@
   .panel { display: flex; flex-wrap: wrap; gap: 1rem; align-items: end; padding: 1rem; background: #f3f5f8; }
   .panel label { display: grid; }
   input[type=number] { width: 10.5rem; }
+  nav { display: flex; flex-wrap: wrap; gap: 1.2rem; align-items: baseline; margin: 1rem 0; }
+  .note { color: #566173; }
+  .badge { padding: 0.05rem 0.5rem; border-radius: 0.6rem; }
+  .badge.green { background: #c9efd2; }
+  .badge.yellow { background: #ffe89a; }
+  .badge.red { background: #ffc9c4; }
   .problem { padding: 0.6rem 1rem; border-left: 4px solid #c62828; background: #fdecea; }
 </style>

@@ -1,0 +1,75 @@
+// The page that shows one run's results.
+import markup
+import ./layout
+import ./marker { Mark, Settings, Totals }
+import ./paging { PacketNumber, packets_per_page }
+import ./settings_form
+import ./trace { Color, Packet, Trace }
+
+pub fn results(trace_id: Str, trace: Trace, settings: Settings, from: PacketNumber) -> Html {
+  packets = trace.packets
+  start = paging.index_of(from, packets.size)
+  end = min(start + packets_per_page, packets.size)
+  marks = marker.mark(trace, settings)
+
+  """
+    <h2>Settings</h2>
+    {settings_form.filled_with(settings).html(trace_id)}
+    <p class="note">To try other settings, change them and run again. This run stays as it is.</p>
+    <h2>Totals</h2>
+    {totals_table(marker.add_up(packets, marks))}
+    <h2 id="packets">Packets {from.with_commas()} to {end.with_commas()} of {packets.size.with_commas()}</h2>
+    {navigation(start, end, packets.size)}
+    {packet_table(from, packets[start..end], marks[start..end])}
+    """
+}
+
+fn totals_table(totals: Totals) -> Html {
+  var rows = List<Html>()
+  for color in Color.all {
+    tally = totals.of_color(color)
+    rows.push("""
+      <tr><td>{layout.badge(color)}</td>
+      <td>{layout.with_share(tally.packets, totals.packets())}</td>
+      <td>{layout.with_share(tally.bytes, totals.bytes())}</td></tr>
+      """)
+  }
+
+  """
+    <table>
+    <thead><tr><th>Color</th><th>Packets</th><th>Bytes</th></tr></thead>
+    <tbody>{rows}<tr><th>Total</th>{layout.number_cells([totals.packets(), totals.bytes()])}</tr></tbody>
+    </table>
+    """
+}
+
+fn navigation(start: Size, end: Size, count: Size) -> Html {
+  if start == 0 and end == count { return "" }
+  var links = List<Html>()
+  if start > 0 {
+    links.push("<a href='?from={max(start - packets_per_page, 0) + 1}#packets'>Previous</a>")
+  }
+
+  if end < count { links.push("<a href='?from={end + 1}#packets'>Next</a>") }
+  "<nav>{paging.jump_form(start + 1, count, "")}{links}</nav>"
+}
+
+fn packet_table(from: PacketNumber, packets: [Packet], marks: [Mark]) -> Html {
+  var rows = List<Html>()
+  for at, packet in packets {
+    Mark { color, found, left } = marks[at]
+    rows.push("""
+      <tr>{layout.packet_cells(from + at, packet)}<td>{layout.badge(color)}</td>
+      {layout.number_cells([found.committed, left.committed, found.peak, left.peak])}</tr>
+      """)
+  }
+
+  """
+    <table>
+    <thead><tr>{layout.packet_headings()}<th>Marked</th>
+    <th>Committed tokens before</th><th>Committed tokens after</th>
+    <th>Peak tokens before</th><th>Peak tokens after</th></tr></thead>
+    <tbody>{rows}</tbody>
+    </table>
+    """
+}
