@@ -140,6 +140,7 @@ test "a run's page has its totals, and each packet's color and levels" {
       "4 50,000,000 100 red red 50 50 100 100",
       "5 100,000,000 100 yellow yellow 100 100 200 100",
     ]
+    expect get("{trace}/runs/1").body.count("<svg") == 1
     expect get("{trace}/runs/2").status() == 404
   })
 }
@@ -160,6 +161,7 @@ test "a long run is shown a page at a time, and the buckets carry on across page
     trace = upload("long.txt", "0 1\n".repeat(201)).header("location")
     run = run_in(trace, "blind")
     expect rows_of(run).last() == "200 0 1 – yellow 0 0 1 0" and get(run).contains("?from=201")
+    expect get(run).body.count("<svg") == 2  // the whole trace, and this page's packets
     expect rows_of("{run}?from=201")[6..] == ["201 0 1 – red 0 0 0 0"]
     expect get("{run}?from=201").contains("?from=1#")
     expect get("{run}?from=202").status() == 404 and get("{run}?from=0").status() == 400

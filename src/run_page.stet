@@ -1,5 +1,6 @@
 // The page that shows one run's results.
 import markup
+import ./chart
 import ./layout
 import ./marker { Mark, Settings, Totals }
 import ./paging { PacketNumber, packets_per_page }
@@ -11,6 +12,12 @@ pub fn results(trace_id: Str, trace: Trace, settings: Settings, from: PacketNumb
   start = paging.index_of(from, packets.size)
   end = min(start + packets_per_page, packets.size)
   marks = marker.mark(trace, settings)
+  is_whole = end - start == packets.size
+  close_up: Html = if is_whole {
+    ""
+  } else {
+    "{navigation(start, end, packets.size)}{chart.draw(packets[start..end], marks[start..end], settings)}"
+  }
 
   """
     <h2>Settings</h2>
@@ -18,8 +25,11 @@ pub fn results(trace_id: Str, trace: Trace, settings: Settings, from: PacketNumb
     <p class="note">To try other settings, change them and run again. This run stays as it is.</p>
     <h2>Totals</h2>
     {totals_table(marker.add_up(packets, marks))}
+    <h2>Bucket levels over time</h2>
+    {chart.draw(packets, marks, settings)}
+    <p class="note">A chart's times are counted from its first packet.</p>
     <h2 id="packets">Packets {from.with_commas()} to {end.with_commas()} of {packets.size.with_commas()}</h2>
-    {navigation(start, end, packets.size)}
+    {close_up}
     {packet_table(from, packets[start..end], marks[start..end])}
     """
 }
@@ -44,7 +54,6 @@ fn totals_table(totals: Totals) -> Html {
 }
 
 fn navigation(start: Size, end: Size, count: Size) -> Html {
-  if start == 0 and end == count { return "" }
   var links = List<Html>()
   if start > 0 {
     links.push("<a href='?from={max(start - packets_per_page, 0) + 1}#packets'>Previous</a>")
