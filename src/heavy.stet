@@ -25,12 +25,19 @@ pub fn with_trace<R: Copy + Owned>(
   upload: Upload,
   work: pure fn(Trace) -> R fails error.Error,
 ) -> R {
-  in_turn(() => {
-    var contents = List<u8>()
-    blob = upload.file.blob
-    blobs.read(database.upload_folder(), blob, 0, blob.size, chunk => contents.extend(chunk))
-    request.compute(() => work(parse_saved(upload, contents)))
-  })
+  in_turn(() => read_trace(request, upload, work))
+}
+
+// The same, for a caller that already has its turn.
+pub fn read_trace<R: Copy + Owned>(
+  request: http.Request,
+  upload: Upload,
+  work: pure fn(Trace) -> R fails error.Error,
+) -> R {
+  var contents = List<u8>()
+  blob = upload.file.blob
+  blobs.read(database.upload_folder(), blob, 0, blob.size, chunk => contents.extend(chunk))
+  request.compute(() => work(parse_saved(upload, contents)))
 }
 
 // Colors are worked out again for each page, so a damaged file would silently change a run's.

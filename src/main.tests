@@ -167,3 +167,31 @@ test "a long run is shown a page at a time, and the buckets carry on across page
     expect get("{run}?from=202").status() == 404 and get("{run}?from=0").status() == 400
   })
 }
+
+test "the marked trace downloads as CSV" {
+  with_server(() => {
+    trace = upload_sample()
+    run = run_in(trace, "aware")
+    expect get(run).contains("{run}/marked.csv")
+    download = get("{run}/marked.csv")
+    expect download.header("content-disposition").contains("sample.txt-run-1.csv")
+    expect download.body.lines() == [
+      "packet,time_ns,size_bytes,incoming_color,color,committed_before,committed_after,peak_before,peak_after",
+      "1,0,100,,green,100,0,200,100",
+      "2,0,100,green,yellow,0,0,100,0",
+      "3,0,100,,red,0,0,0,0",
+      "4,50000000,100,red,red,50,50,100,100",
+      "5,100000000,100,yellow,yellow,100,100,200,100",
+    ]
+    expect get("{trace}/runs/2/marked.csv").status() == 404
+  })
+}
+
+test "several runs can be downloaded at once" {
+  with_server(() => {
+    trace = upload_sample()
+    paths = ["blind", "aware", "blind"].map(mode => "{run_in(trace, mode)}/marked.csv")
+    one_by_one = paths.map(path => get(path).body)
+    expect simulate(only: [], () => tasks.map_index(3, i => get(paths[i]).body)) == one_by_one
+  })
+}

@@ -1,10 +1,13 @@
 // The routes that make and show runs.
 import markup
+import server/exports
 import server/http { Anyone, NoLimit, Request, Response }
 import server/rules
+import server/sheets
 import server/verbs { Verbs }
 import ./heavy
 import ./layout
+import ./marked_csv
 import ./marker
 import ./paging { PacketNumber }
 import ./run_page
@@ -16,6 +19,11 @@ pub fn add_routes(edit router: http.Router<()>) {
     group.write("POST /traces/:id/runs", add)
     group.read("GET /traces/:id/runs/:number", show)
   })
+
+  router.with(
+    exports.long,
+    group => group.stream("GET /traces/:id/runs/:number/marked.csv", download),
+  )
 }
 
 fn add(_: Anyone<NoLimit>, request: Request, id: Str, form: SettingsForm) -> Response {
@@ -47,8 +55,39 @@ fn show(_: Anyone, request: Request, id: Str, number: Int, position: Position) -
     200,
     "Run {number} of {upload.name}",
     """
-      <nav><a href="/traces/{id}">All runs of this trace</a></nav>
+      <nav><a href="/traces/{id}">All runs of this trace</a>
+      <a href="/traces/{id}/runs/{number}/marked.csv">Download the marked trace (CSV)</a></nav>
       {results}
       """,
+  )
+}
+
+const rows_per_batch = 2_000
+
+// The rows go to a temporary file, so a slow download holds neither a turn nor the trace's memory.
+fn download(_: Anyone, edit out: http.Stream, request: Request, id: Str, number: Int) {
+  (upload, run) = database.read(request, state => (state.upload(id), state.run(id, number)))
+
+  // A caller gets one export at a time. Engineers may share an address, so each run counts apart.
+  caller = "{request.source()}/{id}/{number}"
+  exports.send_with(
+    database.upload_folder().path,
+    caller,
+    exports.File { name: "{upload.name}-run-{number}.csv", content_type: sheets.content_type },
+    spool => heavy.in_turn(() => {
+      marked = heavy.read_trace(request, upload, trace => {
+        Frozen.of((trace.packets, marker.mark(trace, run.settings)))
+      })
+
+      var sheet = marked_csv.new_sheet()
+      for at, packet in marked.0 {
+        marked_csv.add_row(edit sheet, at + 1, packet, marked.1[at])
+        if at % rows_per_batch == 0 { sheets.add(edit spool, edit sheet) }
+      }
+
+      sheets.add(edit spool, edit sheet)
+    }),
+    () => true,
+    edit out,
   )
 }
