@@ -8,6 +8,7 @@ import server/auth
 import server/config
 import server/http
 import server/saved_state
+import ./compare
 import ./layout
 import ./runs
 import ./state { database }
@@ -16,6 +17,7 @@ import ./traces
 fn add_routes(edit router: http.Router<()>) {
   traces.add_routes(edit router)
   runs.add_routes(edit router)
+  compare.add_routes(edit router)
   router.health("/healthz", () => true)
 }
 

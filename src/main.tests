@@ -160,10 +160,10 @@ test "a long run is shown a page at a time, and the buckets carry on across page
   with_server(() => {
     trace = upload("long.txt", "0 1\n".repeat(201)).header("location")
     run = run_in(trace, "blind")
-    expect rows_of(run).last() == "200 0 1 – yellow 0 0 1 0" and get(run).contains("?from=201")
+    expect rows_of(run).last() == "200 0 1 – yellow 0 0 1 0" and get(run).contains("'201'>Next")
     expect get(run).body.count("<svg") == 2  // the whole trace, and this page's packets
     expect rows_of("{run}?from=201")[6..] == ["201 0 1 – red 0 0 0 0"]
-    expect get("{run}?from=201").contains("?from=1#")
+    expect get("{run}?from=201").contains("'1'>Previous")
     expect get("{run}?from=202").status() == 404 and get("{run}?from=0").status() == 400
   })
 }
@@ -193,5 +193,57 @@ test "several runs can be downloaded at once" {
     paths = ["blind", "aware", "blind"].map(mode => "{run_in(trace, mode)}/marked.csv")
     one_by_one = paths.map(path => get(path).body)
     expect simulate(only: [], () => tasks.map_index(3, i => get(paths[i]).body)) == one_by_one
+  })
+}
+
+test "runs are compared side by side" {
+  with_server(() => {
+    trace = upload_sample()
+    for mode in ["blind", "aware"] { _ = run_in(trace, mode) }
+    expect get(trace).body.contains("{trace}/compare")
+      and get(trace).body.contains(`name="run" value="2"`)
+    comparison = "{trace}/compare?run=2&run=1"
+    rows = rows_of(comparison)
+    expect rows[..2] == ["Run 1 Run 2", "Mode color-blind color-aware"]
+    expect rows.has("Peak rate (bit/s) 16,000 16,000")
+      and rows.has("red packets 1 (20.0%) 2 (40.0%)")
+    expect rows.last_items(3) == [
+      "3 0 100 – red red",
+      "4 50,000,000 100 red yellow red",
+      "5 100,000,000 100 yellow green yellow",
+    ]
+    expect get(comparison).contains("differ on 2 packets")
+      and get(comparison).body.count("<svg") == 2
+
+    differences = rows_of("{comparison}&only_differences=true")
+    expect differences.size == rows.size - 3 and differences.last_items(2) == rows.last_items(2)
+  })
+}
+
+test "a comparison needs two to eight of the trace's runs" {
+  with_server(() => {
+    trace = upload_sample()
+    for _ in 0..9 { _ = run_in(trace, "blind") }
+    eight = List.filled_by(8, i => "run={i + 1}").join("&")
+    expect get("{trace}/compare?{eight}&only_differences=true").contains("differ on 0 packets")
+    for query in ["", "run=1", "run=1&run=1", "{eight}&run=9"] {
+      expect get("{trace}/compare?{query}").status() == 400
+    }
+
+    expect get("{trace}/compare?run=1&run=10").status() == 404
+  })
+}
+
+test "differences are shown a page at a time" {
+  with_server(() => {
+    // Only the even packets arrive red, and the gaps are long enough to fill both buckets.
+    lines = List.filled_by(402, i => "{i}000000000 1 {if i % 2 == 1 { "red" } else { "" }}")
+    trace = upload("long.txt", lines.join("\n")).header("location")
+    for mode in ["blind", "aware"] { _ = run_in(trace, mode) }
+    first = "{trace}/compare?run=1&run=2&only_differences=true"
+    expect rows_of(first).last() == "400 399,000,000,000 1 red green red"
+    expect get(first).contains("'402'>Next")
+    expect rows_of("{first}&from=402").last() == "402 401,000,000,000 1 red green red"
+    expect get("{first}&from=402").contains("'2'>Previous")
   })
 }

@@ -15,12 +15,27 @@ pub fn index_of(number: PacketNumber, count: Size) -> Size {
   number - 1
 }
 
-// A form that reloads the page from another packet. `kept` is its hidden fields.
-pub fn jump_form(from: PacketNumber, count: Size, kept: Html) -> Html {
+// Controls that reload the page from another packet. `kept` is hidden fields for the rest of its
+// query. The two neighbors are the indexes of their pages' first packets.
+pub fn navigation(
+  from: PacketNumber,
+  count: Size,
+  previous: Size?,
+  next: Size?,
+  kept: Html,
+) -> Html {
   """
-    <form method="get" action="#packets">{kept}
+    <nav>
+    <form action="#packets">{kept}{step("Previous", previous)} {step("Next", next)}</form>
+    <form action="#packets">{kept}
     <label>Go to packet <input type="number" name="from" min="1" max="{count}" value="{from}" required></label>
     <button>Go</button>
     </form>
+    </nav>
     """
+}
+
+fn step(label: Str, target: Size?) -> Html {
+  index = target else return "<button disabled>{label}</button>"
+  "<button name='from' value='{index + 1}'>{label}</button>"
 }

@@ -54,13 +54,9 @@ fn totals_table(totals: Totals) -> Html {
 }
 
 fn navigation(start: Size, end: Size, count: Size) -> Html {
-  var links = List<Html>()
-  if start > 0 {
-    links.push("<a href='?from={max(start - packets_per_page, 0) + 1}#packets'>Previous</a>")
-  }
-
-  if end < count { links.push("<a href='?from={end + 1}#packets'>Next</a>") }
-  "<nav>{paging.jump_form(start + 1, count, "")}{links}</nav>"
+  previous: Size? = if start > 0 { max(start - packets_per_page, 0) } else { none }
+  next: Size? = if end < count { end } else { none }
+  paging.navigation(start + 1, count, previous, next, kept: "")
 }
 
 fn packet_table(from: PacketNumber, packets: [Packet], marks: [Mark]) -> Html {

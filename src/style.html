@@ -17,6 +17,7 @@
   input[type=number] { width: 10.5rem; }
   nav { display: flex; flex-wrap: wrap; gap: 1.2rem; align-items: baseline; margin: 1rem 0; }
   .chart { display: block; width: 100%; }
+  .differs { background: #eef3fd; font-weight: 600; }
   .note { color: #566173; }
   .badge { padding: 0.05rem 0.5rem; border-radius: 0.6rem; }
   .badge.green { background: #c9efd2; }

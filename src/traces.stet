@@ -102,11 +102,14 @@ fn run_table(state: State, id: Str) -> Html {
   if rows.is_empty() { return "<p>This trace hasn't been run yet.</p>" }
 
   """
+    <form action="/traces/{id}/compare">
     <table>
     <thead><tr><th>Run</th><th>Mode</th><th>Committed rate (bit/s)</th><th>Committed burst (bytes)</th>
     <th>Peak rate (bit/s)</th><th>Peak burst (bytes)</th><th>Green</th><th>Yellow</th><th>Red</th></tr></thead>
     <tbody>{rows}</tbody>
     </table>
+    <p><button disabled={rows.size < 2}>Compare the checked runs</button></p>
+    </form>
     """
 }
 
@@ -123,7 +126,8 @@ fn run_row(id: Str, number: Int, run: Run) -> Html {
   ])
 
   """
-    <tr><td><a href="/traces/{id}/runs/{number}">Run {number}</a></td><td>{settings.mode.title}</td>{numbers}</tr>
+    <tr><td><input type="checkbox" name="run" value="{number}" aria-label="Compare run {number}">
+    <a href="/traces/{id}/runs/{number}">Run {number}</a></td><td>{settings.mode.title}</td>{numbers}</tr>
     """
 }
 
