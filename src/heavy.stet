@@ -22,21 +22,33 @@ pub fn in_turn<R, E>(work: fn() -> R fails E) -> R {
 // Reads a saved trace's packets, and returns what `work` makes of them.
 pub fn with_trace<R: Copy + Owned>(
   request: http.Request,
-  upload: Upload,
+  id: Str,
   work: pure fn(Trace) -> R fails error.Error,
 ) -> R {
-  in_turn(() => read_trace(request, upload, work))
+  in_turn(() => read_trace(request, id, work))
 }
 
 // The same, for a caller that already has its turn.
 pub fn read_trace<R: Copy + Owned>(
   request: http.Request,
-  upload: Upload,
+  id: Str,
   work: pure fn(Trace) -> R fails error.Error,
 ) -> R {
-  var contents = List<u8>()
+  upload = database.read(request, state => state.upload(id))
   blob = upload.file.blob
-  blobs.read(database.upload_folder(), blob, 0, blob.size, chunk => contents.extend(chunk))
+  var contents = List<u8>()
+  blobs.read(
+    database.upload_folder(),
+    blob,
+    0,
+    blob.size,
+    chunk => contents.extend(chunk),
+  ) catch failure {
+    // If the trace has just been deleted, say that instead.
+    _ = database.read(request, state => state.upload(id))
+    fail failure
+  }
+
   request.compute(() => work(parse_saved(upload, contents)))
 }
 

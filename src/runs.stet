@@ -33,7 +33,7 @@ fn add(_: Anyone<NoLimit>, request: Request, id: Str, form: SettingsForm) -> Res
     return layout.respond(400, "New run of {upload.name}", content)
   }
 
-  totals = heavy.with_trace(request, upload, trace => {
+  totals = heavy.with_trace(request, id, trace => {
     marker.add_up(trace.packets, marker.mark(trace, settings))
   })
 
@@ -47,7 +47,7 @@ data Position is http.Query { from: PacketNumber = 1 }
 
 fn show(_: Anyone, request: Request, id: Str, number: Int, position: Position) -> Response {
   (upload, run) = database.read(request, state => (state.upload(id), state.run(id, number)))
-  results = heavy.with_trace(request, upload, trace => {
+  results = heavy.with_trace(request, id, trace => {
     run_page.results(id, trace, run.settings, position.from)
   })
 
@@ -75,7 +75,7 @@ fn download(_: Anyone, edit out: http.Stream, request: Request, id: Str, number:
     caller,
     exports.File { name: "{upload.name}-run-{number}.csv", content_type: sheets.content_type },
     spool => heavy.in_turn(() => {
-      marked = heavy.read_trace(request, upload, trace => {
+      marked = heavy.read_trace(request, id, trace => {
         Frozen.of((trace.packets, marker.mark(trace, run.settings)))
       })
 

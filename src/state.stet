@@ -42,6 +42,12 @@ pub fn State.add_run(edit self, trace_id: Str, run: Run, limit: Int = max_runs_p
   count + 1
 }
 
+pub fn State.remove_trace(edit self, id: Str) {
+  _ = @upload(id)
+  _ = @runs.remove_range(:under(id))
+  @traces.remove(id)
+}
+
 pub const database = saved_state.Database<State>.new()
 
 pub State is saved_state.Stored {
@@ -65,5 +71,15 @@ pub State is saved_state.Stored {
 
     kept_counts = tx.keeps_rule("a run's counts add up to its trace's packets", runs_add_up)
     proved require kept_counts
+
+    none_left = traces.all_changes(
+      before.traces,
+      (id, _, now) => now is not none or runs.count_under(id) == 0,
+    )
+    none_early =
+      runs.all_changes(before.runs, (key, _, now) => now is not none or not traces.has(key.0))
+    kept_together =
+      tx.keeps_rule("a trace and its runs are removed together", none_left and none_early)
+    proved require kept_together
   }
 }

@@ -56,3 +56,9 @@ test "runs are numbered in order, up to the limit" {
   expect state.add_run("t", run_with(1, 0), limit: 2) == 2
   expect state.add_run("t", run_with(1, 0), limit: 2) fails error.Error { status: 409, .. }
 }
+
+test "a trace and its runs are removed together" {
+  expect allows(state => state.remove_trace("t"))
+  expect not allows(state => state.traces.remove("t"))
+  expect not allows(state => state.runs.remove(("t", 1)))
+}

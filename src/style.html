@@ -18,6 +18,7 @@
   nav { display: flex; flex-wrap: wrap; gap: 1.2rem; align-items: baseline; margin: 1rem 0; }
   .chart { display: block; width: 100%; }
   .differs { background: #eef3fd; font-weight: 600; }
+  details { margin-top: 2rem; }
   .note { color: #566173; }
   .badge { padding: 0.05rem 0.5rem; border-radius: 0.6rem; }
   .badge.green { background: #c9efd2; }

@@ -1,4 +1,4 @@
-// The routes that upload, list and show traces.
+// The routes that upload, list, show and delete traces.
 import markup
 import multipart
 import streams
@@ -24,6 +24,7 @@ pub fn add_routes(edit router: http.Router<()>) {
   router.read("GET /", list)
   router.read("GET /traces/:id", show)
   router.stream("GET /traces/:id/original", download_original)
+  router.write("POST /traces/:id/delete", delete)
   upload_options = http.Options {
     ..heavy.options(),
     max_body: trace_file.max_bytes + form_overhead,
@@ -90,6 +91,11 @@ fn show(_: Anyone, request: Request, id: Str) -> Response {
     {settings_form.suggested().html(id)}
     <h2>Runs</h2>
     {runs}
+    <details><summary>Delete this trace</summary>
+    <form method="post" action="/traces/{id}/delete">
+    <p>This can't be undone. <button>Delete the trace and all of its runs</button></p>
+    </form>
+    </details>
     """)
 }
 
@@ -141,6 +147,13 @@ fn download_original(_: Anyone, edit out: http.Stream, request: Request, id: Str
     upload.name,
     edit out,
   )
+}
+
+fn delete(_: Anyone<NoLimit>, request: Request, id: Str) -> Response {
+  database.write(request, rules.no_caller(), (state, _) => {
+    state.remove_trace(id)
+    http.redirect("/")
+  })
 }
 
 fn upload_form() -> Html {
