@@ -1,11 +1,9 @@
 // Work on a whole trace, and the limits on the requests that do it.
-import codec
 import error
-import sha256
 import server/blobs
 import server/http
 import server/slots
-import ./state { database, Upload }
+import ./state { database }
 import ./trace { Trace }
 import ./trace_file
 
@@ -34,8 +32,7 @@ pub fn read_trace<R: Copy + Owned>(
   id: Str,
   work: pure fn(Trace) -> R fails error.Error,
 ) -> R {
-  upload = database.read(request, state => state.upload(id))
-  blob = upload.file.blob
+  blob = database.read(request, state => state.upload(id)).file.blob
   var contents = List<u8>()
   blobs.read(
     database.upload_folder(),
@@ -49,14 +46,10 @@ pub fn read_trace<R: Copy + Owned>(
     fail failure
   }
 
-  request.compute(() => work(parse_saved(upload, contents)))
+  request.compute(() => work(parse_saved(contents)))
 }
 
-// Colors are worked out again for each page, so a damaged file would silently change a run's.
-fn parse_saved(upload: Upload, contents: [u8]) -> Trace {
-  if codec.hex(sha256.sha256(contents)) != upload.file.sha256 {
-    fail error.failed("a trace's file has changed on disk", :damaged, :store)
-  }
-
+// `blobs.read` refuses a file that's damaged, so these are the bytes that were uploaded.
+fn parse_saved(contents: [u8]) -> Trace {
   trace_file.parse(contents) catch _ { panic("a trace is parsed before it's saved") }
 }

@@ -284,3 +284,26 @@ test "another site's form can't delete a trace" {
     expect get(trace).status() == 200
   })
 }
+
+test "whatever fails during an upload, a trace that's listed is whole" {
+  with_server(() => {
+    reply = simulate(() => upload("sample.txt", sample))
+    listed = get("/").body
+      .split_text(`href="/traces/`)
+      .list()[1..]
+      .map(rest => "/traces/{rest.cut('"').0}")
+    if reply.end is :status(303) { expect listed == [reply.header("location")] }
+    for trace in listed { expect get("{trace}/original").body == sample }
+  })
+}
+
+test "whatever fails during a run, a retry saves it just once" {
+  with_server(() => {
+    trace = upload_sample()
+    client = anonymous().with_header("idempotency-key", "key")
+    _ = simulate(() => client.post("{trace}/runs", slow_link("blind"), :form))
+    expect client.post("{trace}/runs", slow_link("blind"), :form).header("location")
+      == "{trace}/runs/1"
+    expect rows_of(trace)[1..] == ["Run 1 color-blind 8,000 100 16,000 200 2 2 1"]
+  })
+}
