@@ -1,5 +1,6 @@
 // The two-rate three-color marker of RFC 2698.
 import ./bucket { BitsPerSecond, Bucket, BurstBytes, Nanoseconds }
+import ./ideal
 import ./trace { Color, Packet, Trace }
 
 pub table Mode | title: Str {
@@ -31,17 +32,28 @@ spec fn is_promotion(incoming: Color?, marked: Color) -> Bool {
 
 // Returns a mark for each packet. Both buckets are full when the first one arrives.
 pub fn mark(trace: Trace, settings: Settings) -> List<Mark> uses nothing {
+  claim never panics
   claim result.size == trace.packets.size
   claim every each in result { each.found.fit(settings) and each.left.fit(settings) }
   claim if settings.mode == :aware {
     every i in 0..result.size { not is_promotion(trace.packets[i].incoming, result[i].color) }
   }
 
+  claim every i in 0..result.size { ideal.agrees(result[i], trace.packets, settings, i) }
+
   var committed = Bucket.full(settings.committed_rate, settings.committed_burst)
   var peak = Bucket.full(settings.peak_rate, settings.peak_burst)
   var marks = List<Mark>()
   marks.reserve(trace.packets.size)
   for at, packet in trace.packets {
+    invariant committed.rate == settings.committed_rate
+      and committed.burst == settings.committed_burst
+    invariant peak.rate == settings.peak_rate and peak.burst == settings.peak_burst
+    invariant committed.credit() == ideal.left_by(trace.packets, settings, at - 1).committed
+    invariant peak.credit() == ideal.left_by(trace.packets, settings, at - 1).peak
+    invariant marks.size == at
+      and every i in 0..at { ideal.agrees(marks[i], trace.packets, settings, i) }
+
     elapsed = if at == 0 { 0 } else { packet.time - trace.packets[at - 1].time }
     marks.push(mark_packet(edit committed, edit peak, settings.mode, elapsed, packet))
   }
@@ -96,6 +108,7 @@ pub fn add_up(packets: [Packet], marks: [Mark]) -> Totals {
   claim result.green.packets == marks.count(each => each.color == :green)
   claim result.yellow.packets == marks.count(each => each.color == :yellow)
   claim result.red.packets == marks.count(each => each.color == :red)
+  claim result.bytes() == packets.sum(packet => packet.size)
 
   var totals = Totals {}
   for at, each in marks {
