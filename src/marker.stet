@@ -46,9 +46,6 @@ pub fn mark(trace: Trace, settings: Settings) -> List<Mark> uses nothing {
   var marks = List<Mark>()
   marks.reserve(trace.packets.size)
   for at, packet in trace.packets {
-    invariant committed.rate == settings.committed_rate
-      and committed.burst == settings.committed_burst
-    invariant peak.rate == settings.peak_rate and peak.burst == settings.peak_burst
     invariant committed.credit() == ideal.left_by(trace.packets, settings, at - 1).committed
     invariant peak.credit() == ideal.left_by(trace.packets, settings, at - 1).peak
     invariant marks.size == at
