@@ -19,3 +19,23 @@
 5. Refill is in whole bytes from integer nanoseconds, and rounding neither gives a customer more than
    the rates and bursts allow, nor marks down a packet that they do allow.
 6. A saved trace or run never changes, and a run is never kept without its trace.
+
+## Other rules
+- A rate may be 0, and that bucket then never refills. A burst is at least 1 byte.
+- A packet that's larger than the committed burst is never green, and one that's larger than the peak
+  burst is always red.
+- A packet has 1 to 4,294,967,295 bytes, and a time from 0 to 2^63 - 1 ns. Packets with the same time
+  are marked in the file's order.
+- A trace with a bad line, a time that goes back or no packets is refused whole, and the first bad line
+  is named. Nothing is skipped or sorted. Blank lines, and anything after a #, are ignored.
+- A trace is named after its file, in at most 255 characters. Each upload is a new trace, even of the
+  same file.
+- A trace's runs are numbered from 1, and it can have 1,000. All traces together can take 1 GiB.
+- Deleting a trace deletes its runs. A run can't be deleted alone.
+- A comparison takes 2 to 8 runs, all of one trace.
+- Tables of packets have 200 rows to a page. The CSV has every packet, with the tokens in each bucket
+  before and after it.
+- Only four requests work on traces at once. Others wait up to 30 s, and then get 503.
+- One address can download a given run's CSV only once at a time, and a second try gets 429.
+- Pages and downloads mark the saved file again, so a release has to read and mark old traces just as
+  the last one did.
