@@ -36,6 +36,5 @@
 - Tables of packets have 200 rows to a page. The CSV has every packet, with the tokens in each bucket
   before and after it.
 - Only four requests work on traces at once. Others wait up to 30 s, and then get 503.
-- One address can download a given run's CSV only once at a time, and a second try gets 429.
 - Pages and downloads mark the saved file again, so a release has to read and mark old traces just as
   the last one did.

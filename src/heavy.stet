@@ -26,8 +26,7 @@ pub fn with_trace<R: Copy + Owned>(
   in_turn(() => read_trace(request, id, work))
 }
 
-// The same, for a caller that already has its turn.
-pub fn read_trace<R: Copy + Owned>(
+fn read_trace<R: Copy + Owned>(
   request: http.Request,
   id: Str,
   work: pure fn(Trace) -> R fails error.Error,

@@ -16,13 +16,16 @@ const headings: List<Text> = [
 ]
 
 // Every cell is a number or a color, so none could run as a spreadsheet's formula.
-pub fn new_sheet() -> csv.Writer {
+pub fn sheet_of(packets: [Packet], marks: [Mark]) -> csv.Writer {
+  require marks.size == packets.size
+
   var sheet = csv.Writer.for_programs(',')
   sheet.write_row(headings)
+  for at, packet in packets { add_row(edit sheet, at + 1, packet, marks[at]) }
   sheet
 }
 
-pub fn add_row(edit sheet: csv.Writer, number: Int, packet: Packet, mark: Mark) {
+fn add_row(edit sheet: csv.Writer, number: Int, packet: Packet, mark: Mark) {
   Mark { color, found, left } = mark
   for value in [number, packet.time, packet.size] { sheet.write_cell("{value}") }
   sheet.write_cell(packet.incoming?.name else "")

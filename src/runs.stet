@@ -1,6 +1,5 @@
 // The routes that make and show runs.
 import markup
-import server/exports
 import server/http { Anyone, NoLimit, Request, Response }
 import server/rules
 import server/sheets
@@ -20,9 +19,11 @@ pub fn add_routes(edit router: http.Router<()>) {
     group.read("GET /traces/:id/runs/:number", show)
   })
 
+  // The largest trace's sheet can be over 130 MB, and is copied once it's written.
+  download_options = http.Options { ..heavy.options(), memory: 768 << 20 }
   router.with(
-    exports.long,
-    group => group.stream("GET /traces/:id/runs/:number/marked.csv", download),
+    download_options,
+    group => group.read("GET /traces/:id/runs/:number/marked.csv", download),
   )
 }
 
@@ -62,32 +63,11 @@ fn show(_: Anyone, request: Request, id: Str, number: Int, position: Position) -
   )
 }
 
-const rows_per_batch = 2_000
-
-// The rows go to a temporary file, so a slow download holds neither a turn nor the trace's memory.
-fn download(_: Anyone, edit out: http.Stream, request: Request, id: Str, number: Int) {
+fn download(_: Anyone, request: Request, id: Str, number: Int) -> Response {
   (upload, run) = database.read(request, state => (state.upload(id), state.run(id, number)))
+  sheet = heavy.with_trace(request, id, trace => {
+    marked_csv.sheet_of(trace.packets, marker.mark(trace, run.settings))
+  })
 
-  // A caller gets one export at a time. Engineers may share an address, so each run counts apart.
-  caller = "{request.source()}/{id}/{number}"
-  exports.send_with(
-    database.upload_folder().path,
-    caller,
-    exports.File { name: "{upload.name}-run-{number}.csv", content_type: sheets.content_type },
-    spool => heavy.in_turn(() => {
-      marked = heavy.read_trace(request, id, trace => {
-        Frozen.of((trace.packets, marker.mark(trace, run.settings)))
-      })
-
-      var sheet = marked_csv.new_sheet()
-      for at, packet in marked.0 {
-        marked_csv.add_row(edit sheet, at + 1, packet, marked.1[at])
-        if at % rows_per_batch == 0 { sheets.add(edit spool, edit sheet) }
-      }
-
-      sheets.add(edit spool, edit sheet)
-    }),
-    () => true,
-    edit out,
-  )
+  sheets.download("{upload.name}-run-{number}.csv", sheet)
 }
