@@ -30,11 +30,11 @@
   is named. Nothing is skipped or sorted. Blank lines, and anything after a #, are ignored.
 - A trace is named after its file, in at most 255 characters. Each upload is a new trace, even of the
   same file.
-- A trace's runs are numbered from 1, and it can have 1,000. All traces together can take 1 GiB.
+- A trace's runs are numbered from 1, and it can have 1,000. All uploaded files together can take 1 GiB.
 - Deleting a trace deletes its runs. A run can't be deleted alone.
 - A comparison takes 2 to 8 runs, all of one trace.
 - Tables of packets have 200 rows to a page. The CSV has every packet, with the tokens in each bucket
   before and after it.
 - Only four requests work on traces at once. Others wait up to 30 s, and then get 503.
-- Pages and downloads mark the saved file again, so a release has to read and mark old traces just as
-  the last one did.
+- Pages and downloads mark the saved packets again, so a release has to mark them just as the last one
+  did.

@@ -49,10 +49,10 @@ It's also proved that no route edits a saved trace or run, or keeps a run withou
 
 ## What's tested, or checked as it runs
 
-Reading a trace file and a form, and all that the pages, charts and CSV show, are only tested. So are
+Reading a trace file and a form, storing the packets, and all that the pages, charts and CSV show, are only tested. So are
 the split of bytes among the colors, and recovery from crashes and a full disk. The pages are tested
 as text, and not in a browser. A script runs the largest trace through the built server, and checks
 every row of its CSV against a separate marker.
 
-Each time a run is saved, its counts are checked against its stored trace's. A trace's file is checked
-for damage whenever it's read for marking.
+A stored trace's order and number of packets are checked each time that it's read, and a run's counts
+are checked against that number when the run is saved.

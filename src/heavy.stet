@@ -1,11 +1,9 @@
 // Work on a whole trace, and the limits on the requests that do it.
 import error
-import server/blobs
 import server/http
 import server/slots
 import ./state { database }
 import ./trace { Trace }
-import ./trace_file
 
 // The largest trace takes over 100 MB while it's being marked, so only a few are handled at once.
 const max_at_once = 4
@@ -23,32 +21,8 @@ pub fn with_trace<R: Copy + Owned>(
   id: Str,
   work: pure fn(Trace) -> R fails error.Error,
 ) -> R {
-  in_turn(() => read_trace(request, id, work))
-}
-
-fn read_trace<R: Copy + Owned>(
-  request: http.Request,
-  id: Str,
-  work: pure fn(Trace) -> R fails error.Error,
-) -> R {
-  blob = database.read(request, state => state.upload(id)).file.blob
-  var contents = List<u8>()
-  blobs.read(
-    database.upload_folder(),
-    blob,
-    0,
-    blob.size,
-    chunk => contents.extend(chunk),
-  ) catch failure {
-    // If the trace has just been deleted, say that instead.
-    _ = database.read(request, state => state.upload(id))
-    fail failure
-  }
-
-  request.compute(() => work(parse_saved(contents)))
-}
-
-// `blobs.read` refuses a file that's damaged, so these are the bytes that were uploaded.
-fn parse_saved(contents: [u8]) -> Trace {
-  trace_file.parse(contents) catch _ { panic("a trace is parsed before it's saved") }
+  in_turn(() => {
+    trace = database.read(request, state => Frozen.of(state.trace(id)))
+    request.compute(() => work(trace))
+  })
 }

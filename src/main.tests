@@ -293,7 +293,10 @@ test "whatever fails during an upload, a trace that's listed is whole" {
       .list()[1..]
       .map(rest => "/traces/{rest.cut('"').0}")
     if reply.end is :status(303) { expect listed == [reply.header("location")] }
-    for trace in listed { expect get("{trace}/original").body == sample }
+    for trace in listed {
+      expect get("{trace}/original").body == sample
+      expect rows_of(run_in(trace, "blind")).has("Total 5 500")
+    }
   })
 }
 

@@ -4,26 +4,64 @@ import server/attachments
 import server/saved_state { Tx }
 import server/store
 import ./marker { Settings, Totals }
+import ./trace { Packet, Trace }
 
 const max_runs_per_trace = 1_000
+const packets_per_batch = 4_096
 
 pub type Name = Text where 1 <= it.char_count() <= 255
 
-// An uploaded trace. Its packets stay in `file`, just as they were sent.
+// An uploaded trace. `file` is the original, just as it was sent.
 pub data Upload { name: Name, file: attachments.File, packet_count: Size, uploaded_at: Moment }
+
+// Some consecutive packets of a trace, which is too large for one row.
+pub data Batch { packets: List<Packet> }
 
 // A run's marks aren't stored, since its trace and its settings determine them.
 pub data Run { settings: Settings, totals: Totals }
 
 pub type State {
-  pub traces: store.Table<Text, Upload> = store.Table(),    // by id, so the oldest is first
-  pub runs: store.Table<(Text, Int), Run> = store.Table(),  // by trace id, and a number from 1
+  // By id, so the oldest is first.
+  pub traces: store.Table<Text, Upload> = store.Table(),
+
+  // By trace id, and a position from 0.
+  pub batches: store.Table<(Text, Int), Batch, store.OnDisk> = store.Table(),
+
+  // By trace id, and a number from 1.
+  pub runs: store.Table<(Text, Int), Run> = store.Table(),
 }
 
 pub State is store.Tables
 
 pub fn State.upload(self, id: Str) -> Upload {
   @traces.get(id) else fail error.not_found("There's no such trace.")
+}
+
+pub fn State.add_trace(
+  edit self,
+  id: Str,
+  name: Name,
+  file: attachments.File,
+  trace: Trace,
+  now: Moment,
+) {
+  @traces.insert(id, Upload { name, file, packet_count: trace.packets.size, uploaded_at: now })
+  for position, packets in trace.packets.chunks(packets_per_batch) {
+    @batches.insert((id, position), Batch { packets })
+  }
+}
+
+pub fn State.trace(self, id: Str) -> Trace {
+  upload = @upload(id)
+  var trace = Trace()
+  for row in @batches.all().under(id) {
+    for packet in row.value().packets {
+      if not trace.push(packet) { panic("packets are saved in order") }
+    }
+  }
+
+  if trace.packets.size != upload.packet_count { panic("a trace is saved whole") }
+  trace
 }
 
 pub fn State.run(self, trace_id: Str, number: Int) -> Run {
@@ -45,6 +83,7 @@ pub fn State.add_run(edit self, trace_id: Str, run: Run, limit: Int = max_runs_p
 pub fn State.remove_trace(edit self, id: Str) {
   _ = @upload(id)
   _ = @runs.remove_range(:under(id))
+  _ = @batches.remove_range(:under(id))
   @traces.remove(id)
 }
 
@@ -54,10 +93,14 @@ pub State is saved_state.Stored {
   keeps_files = true
 
   fn rules(before: State, after: State, edit tx: Tx) {
-    State { traces, runs } = after
+    State { traces, batches, runs } = after
 
     traces_fixed = traces.all_changes(before.traces, (_, was, now) => was is none or now is none)
-    kept_traces = tx.keeps_rule("a saved trace never changes", traces_fixed)
+    packets_fixed = batches.all_changes(before.batches, (key, _, _) => {
+      before.traces.has(key.0) != traces.has(key.0)
+    })
+
+    kept_traces = tx.keeps_rule("a saved trace never changes", traces_fixed and packets_fixed)
     proved require kept_traces
 
     runs_fixed = runs.all_changes(before.runs, (_, was, now) => was is none or now is none)
@@ -74,12 +117,15 @@ pub State is saved_state.Stored {
 
     none_left = traces.all_changes(
       before.traces,
-      (id, _, now) => now is not none or runs.count_under(id) == 0,
+      (id, _, now) => now is not none
+        or (runs.count_under(id) == 0 and batches.count_under(id) == 0),
     )
     none_early =
       runs.all_changes(before.runs, (key, _, now) => now is not none or not traces.has(key.0))
-    kept_together =
-      tx.keeps_rule("a trace and its runs are removed together", none_left and none_early)
+    kept_together = tx.keeps_rule(
+      "a trace, its packets and its runs are removed together",
+      none_left and none_early,
+    )
     proved require kept_together
   }
 }

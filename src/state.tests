@@ -1,10 +1,13 @@
 // Each test breaks a rule in `State.rules` on purpose, so that it's noticed if one is weakened.
 import server/attachments { fake_file }
 import ./marker { Tally }
+import ./trace { PacketBytes }
 
 fn upload_of(contents: Str) -> Upload {
   Upload { name: "a", file: fake_file(contents), packet_count: 1, uploaded_at: Moment.epoch() }
 }
+
+fn batch_of(size: PacketBytes) -> Batch { Batch { packets: [Packet { time: 0, size }] } }
 
 fn run_with(green: Size, red: Size) -> Run {
   Run {
@@ -23,6 +26,7 @@ fn run_with(green: Size, red: Size) -> Run {
 fn small_state() -> State {
   var state = State {}
   state.traces.insert("t", upload_of("0 100"))
+  state.batches.insert(("t", 0), batch_of(100))
   state.runs.insert(("t", 1), run_with(1, 0))
   state
 }
@@ -38,6 +42,8 @@ fn allows(change: fn(edit State)) -> Bool {
 test "a saved trace never changes" {
   expect allows(state => state.traces.insert("u", upload_of("0 200")))
   expect not allows(state => state.traces.put("t", upload_of("0 200")))
+  expect not allows(state => state.batches.put(("t", each(0, 1)), batch_of(200)))
+  expect not allows(state => state.batches.remove(("t", 0)))
 }
 
 test "a saved run never changes" {
@@ -57,8 +63,22 @@ test "runs are numbered in order, up to the limit" {
   expect state.add_run("t", run_with(1, 0), limit: 2) fails error.Error { status: 409, .. }
 }
 
-test "a trace and its runs are removed together" {
+test "a trace, its packets and its runs are removed together" {
   expect allows(state => state.remove_trace("t"))
   expect not allows(state => state.traces.remove("t"))
   expect not allows(state => state.runs.remove(("t", 1)))
+  expect not allows(state => {
+    state.runs.remove(("t", 1))
+    state.traces.remove("t")
+  })
+}
+
+test "a trace's packets read back in order, however they fall into batches" {
+  var trace = Trace(), state = small_state()
+  for time in 0..each(1, packets_per_batch, packets_per_batch * 2 + 1) {
+    expect trace.push(Packet { time, size: 1 + time })
+  }
+
+  state.add_trace("s", "a", fake_file(), trace, Moment.epoch())
+  expect state.trace("s").packets == trace.packets
 }

@@ -10,6 +10,7 @@ import ./heavy
 import ./layout
 import ./settings_form
 import ./state { database, Name, Run, State, Upload }
+import ./trace { Trace }
 import ./trace_file
 
 const traces_per_page = 50
@@ -48,34 +49,35 @@ fn add(_: Anyone<NoLimit>, request: Request, form: multipart.Form) -> Response {
     return refuse_upload(413, "A trace file can have at most {trace_file.max_bytes >> 20} MiB.")
   }
 
-  packet_count = match heavy.in_turn(() => request.compute(() => examine(sent.content))) {
-    :packets(count) => count
-    :invalid(invalid) => return refuse_upload(400, invalid.message())
-  }
+  heavy.in_turn(() => match request.compute(() => examine(sent.content)) {
+    :valid(trace) => http.redirect("/traces/{save(name, sent.content, trace)}")
+    :invalid(invalid) => refuse_upload(400, invalid.message())
+  })
+}
 
+type Examined = valid(Frozen<Trace>) | invalid(trace_file.Invalid)
+
+fn examine(contents: [u8]) -> Examined {
+  trace = trace_file.parse(contents) catch invalid { return :invalid(invalid) }
+  :valid(Frozen.of(trace))
+}
+
+// Saves the file and its packets in one change, and returns the new trace's id.
+fn save(name: Name, contents: [u8], trace: Trace) -> Text {
   var at: Size = 0
-  id = attachments.create(
+  attachments.create(
     rules.no_caller(),
     quota_owner,
     database.upload_folder(),
     trace_file.max_bytes,
-    () => streams.next_from(sent.content, edit at),
+    () => streams.next_from(contents, edit at),
     database,
     (state, tx, file) => {
-      new_id = tx.new_id()
-      state.traces.insert(new_id, Upload { name, file, packet_count, uploaded_at: tx.now })
-      new_id
+      id = tx.new_id()
+      state.add_trace(id, name, file, trace, tx.now)
+      id
     },
   )
-
-  http.redirect("/traces/{id}")
-}
-
-type Examined = packets(Size) | invalid(trace_file.Invalid)
-
-fn examine(contents: [u8]) -> Examined {
-  trace = trace_file.parse(contents) catch invalid { return :invalid(invalid) }
-  :packets(trace.packets.size)
 }
 
 fn refuse_upload(status: u16, message: Str) -> Response {

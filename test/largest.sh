@@ -68,11 +68,12 @@ awk 'BEGIN { byte = 8e9; c = 9000 * byte; p = 20000 * byte }
 }' packets.txt >expected.csv
 tail -n +2 reply | cmp - expected.csv
 
-# A file that's damaged on disk gives an error, and not other colors, even if it still parses.
+# Damage to the original file on disk doesn't change a run's colors.
 stored=$(find data/blobs -type f -size +1M)
 chmod u+w "$stored"
 printf 9 | dd of="$stored" bs=1 seek=19 conv=notrunc 2>/dev/null
-call 503 "$trace/runs/5"
+call 200 "$trace/runs/5/marked.csv"
+tail -n +2 reply | cmp - expected.csv
 
 call 303 -X POST "$trace/delete"
 call 404 "$trace"
