@@ -99,6 +99,12 @@ pub fn Totals.of_color(self, color: Color) -> Tally {
 pub fn Totals.packets(self) -> Int { @green.packets + @yellow.packets + @red.packets }
 pub fn Totals.bytes(self) -> Int { @green.bytes + @yellow.bytes + @red.bytes }
 
+// The bytes of the packets that were marked `color`.
+spec fn bytes_of(color: Color, packets: [Packet], marks: [Mark]) -> Int {
+  range_list(0, min(packets.size, marks.size))
+    .sum(i => if marks[i].color == color { packets[i].size } else { 0 })
+}
+
 pub fn add_up(packets: [Packet], marks: [Mark]) -> Totals {
   require marks.size == packets.size
   claim result.packets() == packets.size
@@ -106,6 +112,15 @@ pub fn add_up(packets: [Packet], marks: [Mark]) -> Totals {
   claim result.yellow.packets == marks.count(each => each.color == :yellow)
   claim result.red.packets == marks.count(each => each.color == :red)
   claim result.bytes() == packets.sum(packet => packet.size)
+  claim result.green.bytes == bytes_of(:green, packets, marks)
+  claim result.yellow.bytes == bytes_of(:yellow, packets, marks)
+  claim result.red.bytes == bytes_of(:red, packets, marks)
+
+  // The same figures, as the pages ask for them.
+  claim every color: Color {
+    result.of_color(color).packets == marks.count(each => each.color == color)
+      and result.of_color(color).bytes == bytes_of(color, packets, marks)
+  }
 
   var totals = Totals {}
   for at, each in marks {

@@ -30,6 +30,17 @@ test "green draws on both buckets, yellow on the peak one, and red on neither" {
   }
 }
 
+test "each color's bytes are those of its own packets" {
+  packets = [70, 20, 45, 300, 11, 9].map(size => Packet { time: 0, size })
+  marks = mark(trace_of(packets), slow_link(:blind))
+  expect marks.map(each => each.color) == [:green, :green, :yellow, :red, :yellow, :green]
+  expect add_up(packets, marks) == Totals {
+    green: Tally { packets: 3, bytes: 99 },
+    yellow: Tally { packets: 2, bytes: 56 },
+    red: Tally { packets: 1, bytes: 300 },
+  }
+}
+
 test "only color-aware mode looks at the incoming color" {
   incoming_colors: List<Color?> = [:red, :yellow, :green, none]
   packets = incoming_colors.map(incoming => Packet { time: 0, size: 10, incoming })
