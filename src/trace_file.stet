@@ -28,8 +28,23 @@ fn Fault.advice(self) -> Text {
   }
 }
 
+spec fn is_ignored(line: [u8]) -> Bool { line.cut('#').0.trim().is_empty() }
+
+// Only claims use this. It isn't a spec function, since those take lines too long for code to hold.
+fn packet_on(line: [u8]) -> Packet? {
+  parse_packet(line.cut('#').0.trim()) catch _ { return none }
+}
+
 // Fails at the first bad line, so no packet is ever skipped.
 pub fn parse(contents: [u8], packet_limit: Size = max_packets) -> Trace {
+  spec lines = (contents.strip_prefix(byte_order_mark) else contents).parts('\n')
+  claim if succeeds { result.packets == lines.filter_map(line => packet_on(line)) }
+  claim if succeeds {
+    result.packets.size == lines.count(line => not is_ignored(line))
+  }
+
+  claim if succeeds { 1 <= result.packets.size <= packet_limit }
+
   var trace = Trace(), number = 0
   for line in (contents.strip_prefix(byte_order_mark) else contents).split('\n') {
     number += 1

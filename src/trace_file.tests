@@ -27,6 +27,7 @@ expect parse("5 0") fails :line(1, :size)
 expect parse("5 4294967296") fails :line(1, :size)
 expect parse("1,500 64") fails :line(1, :size)
 expect parse("5 64 blue") fails :line(1, :color)
+expect parse("5 64\n6 x\n7 64 blue\n4 64") fails :line(2, :size)
 expect parse("5 64\n4 64") fails :line(2, :out_of_order)
 expect parse("1 1\n2 1", packet_limit: 2).packets.size == 2
 expect parse("1 1\n2 1\n3 1", packet_limit: 2) fails :line(3, :too_many_packets)
