@@ -6,6 +6,8 @@ import server/store
 import ./marker { Settings, Totals }
 import ./trace { Packet, Trace }
 
+part stored_packets
+
 const max_runs_per_trace = 1_000
 const packets_per_batch = 4_096
 
@@ -45,17 +47,34 @@ pub fn State.add_trace(
   trace: Trace,
   now: Moment,
 ) {
+  claim @packets_of(id) == trace.packets
+  claim @traces.row(id)?.packet_count == trace.packets.size
+
+  if @batches.count_under(id) > 0 { panic("a new id has no packets") }
   @traces.insert(id, Upload { name, file, packet_count: trace.packets.size, uploaded_at: now })
   for position, packets in trace.packets.chunks(packets_per_batch) {
+    invariant @batches.count_in(:under(id)) == position
+    invariant @join_batches(id, position) + _rest.remaining().flat_map(rest => rest)
+      == trace.packets
+
+    spec earlier = self
     @batches.insert((id, position), Batch { packets })
+    proof same_batches_join_alike(self, earlier, id, position)
   }
 }
 
 pub fn State.trace(self, id: Str) -> Trace {
+  claim if @traces.has(id) { succeeds and result.packets == @packets_of(id) } else { fails }
+
   upload = @upload(id)
   var trace = Trace()
-  for row in @batches.all().under(id) {
-    for packet in row.value().packets {
+  for position in 0..@batches.count_under(id) {
+    invariant trace.packets == @join_batches(id, position)
+
+    batch = @batches.get((id, position)) else panic("no batch is missing")
+    for at, packet in batch.packets {
+      invariant trace.packets == @join_batches(id, position) + batch.packets[..at]
+
       if not trace.push(packet) { panic("packets are saved in order") }
     }
   }
@@ -102,6 +121,13 @@ pub State is saved_state.Stored {
 
     kept_traces = tx.keeps_rule("a saved trace never changes", traces_fixed and packets_fixed)
     proved require kept_traces
+
+    // So a trace reads back the same for as long as it's kept.
+    if not tx.skips_proof {
+      proved require every id: Text {
+        if before.traces.has(id) and traces.has(id) { after.has_batches_of(before, id) }
+      }
+    }
 
     runs_fixed = runs.all_changes(before.runs, (_, was, now) => was is none or now is none)
     kept_runs = tx.keeps_rule("a saved run never changes", runs_fixed)

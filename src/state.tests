@@ -82,3 +82,22 @@ test "a trace's packets read back in order, however they fall into batches" {
   state.add_trace("s", "a", fake_file(), trace, Moment.epoch())
   expect state.trace("s").packets == trace.packets
 }
+
+fn trace_of(packets: [Packet]) -> Trace {
+  var trace = Trace()
+  for packet in packets.sorted_by(packet => packet.time) { expect trace.push(packet) }
+  trace
+}
+
+test "traces whose ids begin alike keep their own packets" (
+  first: List<Packet>,
+  second: List<Packet>,
+) {
+  var state = State {}
+  state.add_trace("t1", "a", fake_file(), trace_of(first), Moment.epoch())
+  state.add_trace("t10", "b", fake_file(), trace_of(second), Moment.epoch())
+  expect state.trace("t1").packets == trace_of(first).packets
+  state.remove_trace("t1")
+  expect state.trace("t1") fails error.Error { status: 404, .. }
+  expect state.trace("t10").packets == trace_of(second).packets
+}
