@@ -1,6 +1,6 @@
 // What the marker is proved against: RFC 2698 with buckets that fill continuously, and so round
 // nothing. Keep this apart from marker.stet's code, so that one slip can't change both.
-import ./marker { Mark, Settings }
+import ./marker { Mark, Settings, Totals }
 import ./trace { Color, Packet, Trace }
 
 // Amounts here are in billionths of a bit, so a rate times a time is an amount.
@@ -58,6 +58,54 @@ pub spec fn agrees(mark: Mark, packets: [Packet], settings: Settings, index: Int
     and mark.found.peak == found.peak / amount_of(1)
     and mark.left.committed == left.committed / amount_of(1)
     and mark.left.peak == left.peak / amount_of(1)
+}
+
+// The sizes of the first `count` packets, leaving out those whose ideal color isn't `color`.
+spec fn sizes_given(color: Color, packets: [Packet], settings: Settings, count: Int) -> [Int] {
+  packet = packets.get(count - 1) else return []
+  earlier = sizes_given(color, packets, settings, count - 1)
+  is_given = color_given(found_by(packets, settings, count - 1), packet, settings) == color
+  if is_given { earlier + [packet.size] } else { earlier }
+}
+
+// Whether `totals` has the number and the bytes of the packets of each ideal color.
+pub spec fn has_totals(totals: Totals, packets: [Packet], settings: Settings) -> Bool {
+  every color: Color {
+    sizes = sizes_given(color, packets, settings, packets.size)
+    totals.of_color(color).packets == sizes.size and totals.of_color(color).bytes == sizes.sum()
+  }
+}
+
+// A run's saved totals and those on its own page are both worked out this way.
+pub proof fn marks_add_up_to_the_ideal(trace: Trace, settings: Settings) {
+  spec marks = marker.mark(trace, settings)
+  claim if marker.add_up(trace.packets, marks) returns totals {
+    has_totals(totals, trace.packets, settings)
+  }
+
+  first_marks_add_up(:green, trace.packets, marks, settings, marks.size)
+  first_marks_add_up(:yellow, trace.packets, marks, settings, marks.size)
+  first_marks_add_up(:red, trace.packets, marks, settings, marks.size)
+}
+
+proof fn first_marks_add_up(
+  color: Color,
+  packets: [Packet],
+  marks: [Mark],
+  settings: Settings,
+  count: Size,
+) {
+  require count <= packets.size and marks.size == packets.size
+  require every i in 0..marks.size { agrees(marks[i], packets, settings, i) }
+
+  spec sizes = sizes_given(color, packets, settings, count)
+  claim sizes.size == marks[..count].count(each => each.color == color)
+  claim sizes.sum()
+    == range_list(0, count).sum(i => if marks[i].color == color { packets[i].size } else { 0 })
+
+  if count > 0 {
+    first_marks_add_up(color, packets, marks, settings, count - 1)
+  }
 }
 
 // The bytes marked `color` among the packets from `first` to `last`.

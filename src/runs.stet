@@ -11,7 +11,7 @@ import ./marker
 import ./paging { PacketNumber }
 import ./run_page
 import ./settings_form { SettingsForm }
-import ./state { database, Run }
+import ./state { database }
 
 pub fn add_routes(edit router: http.Router<()>) {
   router.with(heavy.options(), group => {
@@ -34,12 +34,9 @@ fn add(_: Anyone<NoLimit>, request: Request, id: Str, form: SettingsForm) -> Res
     return layout.respond(400, "New run of {upload.name}", content)
   }
 
-  totals = heavy.with_trace(request, id, trace => {
-    marker.add_up(trace.packets, marker.mark(trace, settings))
-  })
-
+  run = heavy.in_turn(() => database.read(request, state => state.prepare_run(id, settings)))
   database.write(request, rules.no_caller(), (state, _) => {
-    number = state.add_run(id, Run { settings, totals })
+    number = state.add_run(run)
     http.redirect("/traces/{id}/runs/{number}")
   })
 }

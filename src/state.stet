@@ -3,6 +3,7 @@ import error
 import server/attachments
 import server/saved_state { Tx }
 import server/store
+import ./ideal
 import ./marker { Settings, Totals }
 import ./trace { Packet, Trace }
 
@@ -22,15 +23,16 @@ pub data Batch { packets: List<Packet> }
 // A run's marks aren't stored, since its trace and its settings determine them.
 pub data Run { settings: Settings, totals: Totals }
 
+// Only this module can edit the tables, so its claims cover every route.
 pub type State {
   // By id, so the oldest is first.
-  pub traces: store.Table<Text, Upload> = store.Table(),
+  pub readonly traces: store.Table<Text, Upload> = store.Table(),
 
   // By trace id, and a position from 0.
-  pub batches: store.Table<(Text, Int), Batch, store.OnDisk> = store.Table(),
+  pub readonly batches: store.Table<(Text, Int), Batch, store.OnDisk> = store.Table(),
 
   // By trace id, and a number from 1.
-  pub runs: store.Table<(Text, Int), Run> = store.Table(),
+  pub readonly runs: store.Table<(Text, Int), Run> = store.Table(),
 }
 
 pub State is store.Tables
@@ -87,8 +89,33 @@ pub fn State.run(self, trace_id: Str, number: Int) -> Run {
   @runs.get((trace_id, number)) else fail error.not_found("There's no such run.")
 }
 
+// A run that's ready to save. Only `prepare_run` makes one, so a route can't supply totals of its
+// own, or save them under another trace.
+pub type NewRun { trace_id: Text, run: Run }
+
+// Marking a large trace is slow, so this is done before the change that saves the run.
+pub fn State.prepare_run(self, trace_id: Str, settings: Settings) -> NewRun {
+  claim succeeds == @traces.has(trace_id)
+  claim if succeeds {
+    result.trace_id == trace_id and result.run.settings == settings
+  }
+
+  claim if succeeds {
+    ideal.has_totals(result.run.totals, @packets_of(trace_id), settings)
+  }
+
+  trace = @trace(trace_id)
+  totals = marker.add_up(trace.packets, marker.mark(trace, settings))
+  proof ideal.marks_add_up_to_the_ideal(trace, settings)
+  NewRun { trace_id, run: Run { settings, totals } }
+}
+
 // Returns the new run's number.
-pub fn State.add_run(edit self, trace_id: Str, run: Run, limit: Int = max_runs_per_trace) -> Int {
+pub fn State.add_run(edit self, new: NewRun, limit: Int = max_runs_per_trace) -> Int {
+  claim if succeeds { @runs.row((new.trace_id, result)) == new.run }
+  claim if succeeds { @runs.differs_only_at(old @runs, (new.trace_id, result)) }
+
+  NewRun { trace_id, run } = new
   if run.totals.packets() != @upload(trace_id).packet_count { panic("every packet gets a color") }
   count = @runs.count_under(trace_id)
   if count >= limit {

@@ -59,8 +59,9 @@ test "a new run's counts add up to its trace's packets" {
 
 test "runs are numbered in order, up to the limit" {
   var state = small_state()
-  expect state.add_run("t", run_with(1, 0), limit: 2) == 2
-  expect state.add_run("t", run_with(1, 0), limit: 2) fails error.Error { status: 409, .. }
+  run = state.prepare_run("t", run_with(1, 0).settings)
+  expect state.add_run(run, limit: 2) == 2
+  expect state.add_run(run, limit: 2) fails error.Error { status: 409, .. }
 }
 
 test "a trace, its packets and its runs are removed together" {
@@ -100,4 +101,19 @@ test "traces whose ids begin alike keep their own packets" (
   state.remove_trace("t1")
   expect state.trace("t1") fails error.Error { status: 404, .. }
   expect state.trace("t10").packets == trace_of(second).packets
+}
+
+test "a run is saved under its own trace, with that trace's totals" {
+  var state = small_state()
+  state.add_trace("u", "b", fake_file(), trace_of([Packet { time: 0, size: 7 }]), Moment.epoch())
+  settings = Settings { ..run_with(1, 0).settings, peak_burst: 50 }
+  for_t = state.prepare_run("t", settings)
+  for_u = state.prepare_run("u", settings)
+  expect state.run("u", state.add_run(for_u))
+    == Run { settings, totals: Totals { yellow: Tally { packets: 1, bytes: 7 } } }
+  expect state.run("t", state.add_run(for_t))
+    == Run { settings, totals: Totals { red: Tally { packets: 1, bytes: 100 } } }
+
+  state.remove_trace("u")
+  expect state.add_run(for_u) fails error.Error { status: 404, .. }
 }
