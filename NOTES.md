@@ -30,7 +30,9 @@
   is named. Nothing is skipped or sorted. Blank lines, and anything after a #, are ignored.
 - A trace is named after its file, in at most 255 characters. Each upload is a new trace, even of the
   same file.
-- A trace's runs are numbered from 1, and it can have 1,000. All uploaded files together can take 1 GiB.
+- A trace's runs are numbered from 1, and it can have 1,000. One more gets 409.
+- All uploaded files together can take 1 GiB, and an upload that doesn't fit gets 403. Deleting a trace
+  frees its share at once. There can be 100,000 traces, and one more gets 507.
 - Deleting a trace deletes its runs. A run can't be deleted alone.
 - A comparison takes 2 to 8 runs, all of one trace.
 - Tables of packets have 200 rows to a page. The CSV has every packet, with the tokens in each bucket

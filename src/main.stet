@@ -4,6 +4,7 @@
 import cores
 import settings
 import system
+import server/attachments
 import server/auth
 import server/config
 import server/http
@@ -22,8 +23,11 @@ fn add_routes(edit router: http.Router<()>) {
   router.health("/healthz", () => true)
 }
 
+// A test can only share the server's turns if it starts a function other than `main`.
+fn main() { serve() }
+
 // HOSTS lists the names that the server answers to, and DATA is the folder for its data.
-fn main() {
+fn serve() {
   system.private_file_modes()  // so that this machine's other users can't read what it saves
   host = settings.host("HOST") else "127.0.0.1"
   port = settings.port("PORT") else 8080
@@ -31,7 +35,8 @@ fn main() {
 
   // Check the settings first, since opening the data may upgrade it, and that can't be undone.
   http_config.validate(host)
-  with saved_state.Store = saved_state_disk.open(database) {
+  files = attachments.Options { max_bytes_per_owner: traces.quota_bytes }
+  with saved_state.Store = saved_state_disk.open(database, saved_state.Options { files }) {
     cores.each(config.core_count(port), _ => {
       http.serve(
         host,

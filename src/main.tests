@@ -2,6 +2,7 @@
 import multipart
 import tasks
 import server/scenarios { Reply, anonymous, power_loss, start }
+import ./heavy
 
 with scenarios
 
@@ -308,5 +309,59 @@ test "whatever fails during a run, a retry saves it just once" {
     expect client.post("{trace}/runs", slow_link("blind"), :form).header("location")
       == "{trace}/runs/1"
     expect rows_of(trace)[1..] == ["Run 1 color-blind 8,000 100 16,000 200 2 2 1"]
+  })
+}
+
+// Takes `count` of the turns to work on a trace, and keeps them until `scene` ends.
+fn holding_turns(count: Int, scene: fn()) {
+  if count == 0 { scene() } else { heavy.in_turn(() => holding_turns(count - 1, scene)) }
+}
+
+// `main` would get turns of its own, but this shares the test's.
+fn serve_with_shared_turns() -> u8 {
+  serve() catch _ { return 1 }
+  0
+}
+
+test "while four requests work on traces, each other one waits 30 s and gets 503" {
+  scenarios.run(serve_with_shared_turns, () => {
+    trace = upload_sample()
+    for mode in ["blind", "aware"] { _ = run_in(trace, mode) }
+    pages = ["runs/1", "runs/1/marked.csv", "compare?run=1&run=2"].map(page => "{trace}/{page}")
+    holding_turns(3, () => { expect pages.all(page => get(page).status() == 200) })
+    holding_turns(4, () => {
+      expect ["/", trace, "{trace}/original", "/healthz"].all(page => get(page).status() == 200)
+      answers = tasks.map_index(5, i => {
+        sent_at = Clock.monotonic()
+        reply = match i {
+          3 => upload("refused.txt", sample)
+          4 => post_run(trace, slow_link("blind"))
+          else => get(pages[i])
+        }
+
+        (reply.status(), (Clock.monotonic() - sent_at).seconds())
+      })
+
+      expect answers == List.filled(5, (503, 30))
+    })
+
+    // The refused writes saved nothing, and the turns are free again.
+    expect not get("/").contains("refused.txt") and run_in(trace, "blind") == "{trace}/runs/3"
+    expect pages.all(page => get(page).status() == 200)
+  })
+}
+
+test "a trace takes 1,000 runs, and only one of three callers gets the last" {
+  with_server(() => {
+    trace = upload_sample()
+    for number in 1..1_000 { expect run_in(trace, "blind") == "{trace}/runs/{number}" }
+    replies = tasks.map_index(3, _ => post_run(trace, slow_link("aware")))
+    expect replies.map(reply => reply.status()).sorted() == [303, 409, 409]
+    expect replies.any(reply => reply.contains("A trace can have at most 1000 runs."))
+    expect get("{trace}/runs/1000").status() == 200 and get("{trace}/runs/1001").status() == 404
+    expect rows_of(trace)[1..].size == 1_000
+
+    other = upload_sample()
+    expect run_in(other, "blind") == "{other}/runs/1"
   })
 }

@@ -1,4 +1,5 @@
 // The routes that upload, list, show and delete traces.
+import error
 import markup
 import multipart
 import streams
@@ -17,6 +18,7 @@ const traces_per_page = 50
 
 // There are no accounts, so all uploads count against one quota.
 const quota_owner = "bench"
+pub const quota_bytes = 1 << 30
 
 // Room for the rest of a form that has the largest trace.
 const form_overhead = 65_536
@@ -50,7 +52,16 @@ fn add(_: Anyone<NoLimit>, request: Request, form: multipart.Form) -> Response {
   }
 
   heavy.in_turn(() => match request.compute(() => examine(sent.content)) {
-    :valid(trace) => http.redirect("/traces/{save(name, sent.content, trace)}")
+    :valid(trace) => {
+      id = save(name, sent.content, trace) catch error.Error { code: "over_quota", .. } {
+        return refuse_upload(
+          403,
+          "All uploaded files together can take {quota_bytes >> 30} GiB. Delete a trace to make room.",
+        )
+      }
+
+      http.redirect("/traces/{id}")
+    }
     :invalid(invalid) => refuse_upload(400, invalid.message())
   })
 }
