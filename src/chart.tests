@@ -37,3 +37,44 @@ test "any trace can be drawn" (first: Packet, others: List<Packet>, chosen: Sett
   packets = (others + [first]).sorted_by(packet => packet.time)
   expect chart_of(packets, chosen).count("<polyline") == 2
 }
+
+// What follows each `before` in the chart, as far as `after`.
+fn parts_of(chart: Str, before: Str, after: Char) -> List<Text> {
+  chart.split_text(before).list()[1..].map(rest => "{rest.cut_text("{after}").0}")
+}
+
+// They're green, yellow, red and green. A millisecond is a pixel.
+const mixed: List<Packet> = [
+  Packet { time: 0, size: 60 },
+  Packet { time: 10 * ms, size: 80 },
+  Packet { time: 20 * ms, size: 120 },
+  Packet { time: 960 * ms, size: 30 },
+]
+
+test "each bucket is drawn under its own title, with its own rate, burst and levels" {
+  chart = chart_of(mixed, Settings { ..settings, peak_rate: 24_000 })
+  expect parts_of(chart, `<text y="-7">`, '<')
+    == ["Committed bucket, full at 90 bytes", "Peak bucket, full at 180 bytes"]
+  expect parts_of(chart, `points="`, '"')
+    == ["0,0 0,60 10,50 20,40 60,0 960,0 960,30", "0,0 0,30 10,15 10,55 20,40 47,0 960,0 960,15"]
+}
+
+test "a bucket with no rate stays level while the other fills" {
+  chart = chart_of(mixed, Settings { ..settings, committed_rate: 0, peak_rate: 24_000 })
+  expect parts_of(chart, `points="`, '"')
+    == ["0,0 0,60 10,60 20,60 960,60 960,90", "0,0 0,30 10,15 10,55 20,40 47,0 960,0 960,15"]
+}
+
+test "each packet is in the lane of the color that it was marked" {
+  chart = chart_of(mixed, Settings { ..settings, peak_rate: 24_000 })
+  expect parts_of(chart, `text-anchor="end">`, '<')[..3] == ["green", "yellow", "red"]
+  expect parts_of(chart, `<path d="`, '"') == ["M0 0v14M960 0v14", "M10 16v14", "M20 32v14"]
+  expect parts_of(chart, `" stroke="#`, '"')[..3] == ["2e9448", "e0a400", "d03028"]
+}
+
+test "the time axis counts from the first packet, in a unit that suits it" {
+  (span, last_label) =
+    each((999, "999.00 ns"), (1_000, "1.00 µs"), (ms, "1.00 ms"), (2_500 * ms, "2.50 s"))
+  chart = chart_of([7, 7 + span].map(time => Packet { time, size: 1 }))
+  expect parts_of(chart, `text-anchor="middle">`, '<').last() == last_label
+}
