@@ -6,11 +6,11 @@ import ./heavy
 
 with scenarios
 
-fn with_server(scene: fn()) { scenarios.run(main, scene) }
+pub fn with_server(scene: fn()) { scenarios.run(main, scene) }
 
-fn get(path: Str) -> Reply { anonymous().get(path) }
+pub fn get(path: Str) -> Reply { anonymous().get(path) }
 
-fn upload(name: Str, contents: Str) -> Reply {
+pub fn upload(name: Str, contents: Str) -> Reply {
   form = multipart.encode([:file("trace", name, "text/plain", contents)])
   anonymous()
     .with_header("content-type", form.content_type)
@@ -27,13 +27,13 @@ fn slow_link(mode: Str) -> Text {
   "committed_rate=8000&committed_burst=100&peak_rate=16000&peak_burst=200&mode={mode}"
 }
 
-fn post_run(trace: Str, form: Str) -> Reply { anonymous().post("{trace}/runs", form, :form) }
+pub fn post_run(trace: Str, form: Str) -> Reply { anonymous().post("{trace}/runs", form, :form) }
 
 // Returns the path of the new run.
 fn run_in(trace: Str, mode: Str) -> Text { post_run(trace, slow_link(mode)).header("location") }
 
 // Returns the text of each of a page's table rows, with a space between its cells.
-fn rows_of(path: Str) -> List<Text> {
+pub fn rows_of(path: Str) -> List<Text> {
   get(path).body.split_text("<tr").list()[1..].map(row => {
     texts = row.cut_text("</tr>").0.split('<').filter_map(piece => piece.cut('>').1)
     texts.join(" ").words().list().join(" ")
