@@ -30,7 +30,7 @@ fn show(_: Anyone, request: Request, id: Str, choice: Choice) -> Response {
     (state.upload(id), numbers.map(number => (number, state.run(id, number))))
   })
 
-  results = heavy.with_trace(request, id, trace => comparison(id, trace, runs, choice))
+  results = heavy.with_trace(request, id, loaded => comparison(id, loaded.trace, runs, choice))
   layout.respond(
     200,
     "Runs of {upload.name} compared",

@@ -2,8 +2,7 @@
 import error
 import server/http
 import server/slots
-import ./state { database }
-import ./trace { Trace }
+import ./state { database, LoadedTrace }
 
 // The largest trace takes over 100 MB while it's being marked, so only a few are handled at once.
 const max_at_once = 4
@@ -19,10 +18,10 @@ pub fn in_turn<R, E>(work: fn() -> R fails E) -> R {
 pub fn with_trace<R: Copy + Owned>(
   request: http.Request,
   id: Str,
-  work: pure fn(Trace) -> R fails error.Error,
+  work: pure fn(LoadedTrace) -> R fails error.Error,
 ) -> R {
   in_turn(() => {
-    trace = database.read(request, state => Frozen.of(state.trace(id)))
-    request.compute(() => work(trace))
+    loaded = database.read(request, state => Frozen.of(state.load(id)))
+    request.compute(() => work(loaded))
   })
 }

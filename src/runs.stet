@@ -34,7 +34,7 @@ fn add(_: Anyone<NoLimit>, request: Request, id: Str, form: SettingsForm) -> Res
     return layout.respond(400, "New run of {upload.name}", content)
   }
 
-  run = heavy.in_turn(() => database.read(request, state => state.prepare_run(id, settings)))
+  run = heavy.with_trace(request, id, loaded => loaded.prepare_run(settings))
   database.write(request, rules.no_caller(), (state, _) => {
     number = state.add_run(run)
     http.redirect("/traces/{id}/runs/{number}")
@@ -45,8 +45,8 @@ data Position is http.Query { from: PacketNumber = 1 }
 
 fn show(_: Anyone, request: Request, id: Str, number: Int, position: Position) -> Response {
   (upload, run) = database.read(request, state => (state.upload(id), state.run(id, number)))
-  results = heavy.with_trace(request, id, trace => {
-    run_page.results(id, trace, run.settings, position.from)
+  results = heavy.with_trace(request, id, loaded => {
+    run_page.results(id, loaded.trace, run.settings, position.from)
   })
 
   layout.respond(
@@ -62,8 +62,8 @@ fn show(_: Anyone, request: Request, id: Str, number: Int, position: Position) -
 
 fn download(_: Anyone, request: Request, id: Str, number: Int) -> Response {
   (upload, run) = database.read(request, state => (state.upload(id), state.run(id, number)))
-  sheet = heavy.with_trace(request, id, trace => {
-    marked_csv.sheet_of(trace.packets, marker.mark(trace, run.settings))
+  sheet = heavy.with_trace(request, id, loaded => {
+    marked_csv.sheet_of(loaded.trace.packets, marker.mark(loaded.trace, run.settings))
   })
 
   sheets.download("{upload.name}-run-{number}.csv", sheet)

@@ -89,25 +89,26 @@ pub fn State.run(self, trace_id: Str, number: Int) -> Run {
   @runs.get((trace_id, number)) else fail error.not_found("There's no such run.")
 }
 
-// A run that's ready to save. Only `prepare_run` makes one, so a route can't supply totals of its
-// own, or save them under another trace.
+// Only `load` and `prepare_run` make these two, so a route can't save totals of its own, or those
+// of another trace.
+pub type LoadedTrace { id: Text, pub readonly trace: Trace }
 pub type NewRun { trace_id: Text, run: Run }
 
+pub fn State.load(self, id: Str) -> LoadedTrace {
+  claim succeeds == @traces.has(id)
+  claim if succeeds { result.id == id and result.trace.packets == @packets_of(id) }
+
+  LoadedTrace { id, trace: @trace(id) }
+}
+
 // Marking a large trace is slow, so this is done before the change that saves the run.
-pub fn State.prepare_run(self, trace_id: Str, settings: Settings) -> NewRun {
-  claim succeeds == @traces.has(trace_id)
-  claim if succeeds {
-    result.trace_id == trace_id and result.run.settings == settings
-  }
+pub fn LoadedTrace.prepare_run(self, settings: Settings) -> NewRun {
+  claim result.trace_id == @id and result.run.settings == settings
+  claim ideal.has_totals(result.run.totals, @trace.packets, settings)
 
-  claim if succeeds {
-    ideal.has_totals(result.run.totals, @packets_of(trace_id), settings)
-  }
-
-  trace = @trace(trace_id)
-  totals = marker.add_up(trace.packets, marker.mark(trace, settings))
-  proof ideal.marks_add_up_to_the_ideal(trace, settings)
-  NewRun { trace_id, run: Run { settings, totals } }
+  totals = marker.add_up(@trace.packets, marker.mark(@trace, settings))
+  proof ideal.marks_add_up_to_the_ideal(@trace, settings)
+  NewRun { trace_id: @id, run: Run { settings, totals } }
 }
 
 // Returns the new run's number.

@@ -59,7 +59,7 @@ test "a new run's counts add up to its trace's packets" {
 
 test "runs are numbered in order, up to the limit" {
   var state = small_state()
-  run = state.prepare_run("t", run_with(1, 0).settings)
+  run = state.load("t").prepare_run(run_with(1, 0).settings)
   expect state.add_run(run, limit: 2) == 2
   expect state.add_run(run, limit: 2) fails error.Error { status: 409, .. }
 }
@@ -107,8 +107,8 @@ test "a run is saved under its own trace, with that trace's totals" {
   var state = small_state()
   state.add_trace("u", "b", fake_file(), trace_of([Packet { time: 0, size: 7 }]), Moment.epoch())
   settings = Settings { ..run_with(1, 0).settings, peak_burst: 50 }
-  for_t = state.prepare_run("t", settings)
-  for_u = state.prepare_run("u", settings)
+  for_t = state.load("t").prepare_run(settings)
+  for_u = state.load("u").prepare_run(settings)
   expect state.run("u", state.add_run(for_u))
     == Run { settings, totals: Totals { yellow: Tally { packets: 1, bytes: 7 } } }
   expect state.run("t", state.add_run(for_t))
