@@ -1,6 +1,6 @@
 // These tests read back the figures on the pages, for runs that have as little in common as they
 // can, so that one from the wrong run, bucket or color shows.
-import server/scenarios
+import server/scenarios { wait }
 import ./main { get, post_run, rows_of, upload, with_server }
 import ./marker { Mark, Settings }
 import ./trace { Color, Packet, Trace }
@@ -85,6 +85,27 @@ test "a comparison's links, charts and controls are those of its runs" {
 
     expect own_charts[0].contains("0,0 0,60 10,50 20,40 30,30 30,37 40,27 40,38 78,0 960,0 960,31")
     expect own_charts[2].contains("Committed bucket, full at 300 bytes")
+  })
+}
+
+test "a comparison's button switches the view, and paging keeps it" {
+  with_server(() => {
+    only_differences = each(false, true)
+    page = get("{with_four_runs()}/compare?run=1&run=3&only_differences={only_differences}").body
+    label = if only_differences { "Show every packet" } else { "Show only those" }
+    expect page.contains("value=\"{not only_differences}\">{label}</button>")
+    expect page.count("name='only_differences' value='{only_differences}'") == 2
+  })
+}
+
+test "traces are listed newest first, each with its own name, size and time" {
+  with_server(() => {
+    _ = upload("mixed.txt", mixed_trace)
+    wait(7m)
+    longest_name = "é".repeat(255)
+    _ = upload(longest_name, "0 1\n".repeat(1_001))
+    expect rows_of("/")[1..]
+      == ["{longest_name} 1,001 2027-03-01 09:07 UTC", "mixed.txt 8 2027-03-01 09:00 UTC"]
   })
 }
 

@@ -68,6 +68,17 @@ awk 'BEGIN { byte = 8e9; c = 9000 * byte; p = 20000 * byte }
 }' packets.txt >expected.csv
 tail -n +2 reply | cmp - expected.csv
 
+# The run's own page and the comparison, which shows the saved totals, both have awk's totals.
+figures() { sed 's/<[^>]*>/ /g; s/ ([^)]*)//g; s/,//g' reply | tr -s ' \n' ' '; }
+total() { awk -F, -v color="$1" '$5 == color { n++; bytes += $3 } END { printf "%d %.0f", n, bytes }' expected.csv; }
+for color in green yellow red; do
+  set -- $(total $color)
+  call 200 "$trace/runs/5"
+  figures | grep -q " $color $1 $2 " || fail "the run's page lacks $1 $color packets of $2 bytes"
+  call 200 "$trace/compare?run=5&run=6"
+  figures | grep -q " $color packets $1 .* $color bytes $2 " || fail "the saved $color totals aren't $1 and $2"
+done
+
 # Damage to the original file on disk doesn't change a run's colors.
 stored=$(find data/blobs -type f -size +1M)
 chmod u+w "$stored"
@@ -77,3 +88,13 @@ tail -n +2 reply | cmp - expected.csv
 
 call 303 -X POST "$trace/delete"
 call 404 "$trace"
+
+# The widest rows make the largest CSV.
+most=9223372036854775807
+awk 'BEGIN { for (i = 0; i < 1000000; i++) printf "9223372036%09d 42949 yellow\n", i }' >widest.txt
+call 303 -F trace=@widest.txt "$URL/traces"
+call 303 "$location/runs" \
+  -d "committed_rate=$most&committed_burst=$most&peak_rate=$most&peak_burst=$most&mode=aware"
+call 200 "$location/marked.csv"
+[ "$(tail -n 1 reply | tr -d '\r')" = "1000000,9223372036000999999,42949,yellow,yellow,$most,$most,$most,$((most - 42949))" ] ||
+  fail "the widest CSV ends with $(tail -n 1 reply)"
