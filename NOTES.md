@@ -19,6 +19,8 @@
 5. Refill is in whole bytes from integer nanoseconds, and rounding neither gives a customer more than
    the rates and bursts allow, nor marks down a packet that they do allow.
 6. A saved trace or run never changes, and a run is never kept without its trace.
+7. A trace's stored packets are those of its file, and a run's saved totals are those of its trace under
+   its settings.
 
 ## Other rules
 - A rate may be 0, and that bucket then never refills. A burst is at least 1 byte.

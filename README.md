@@ -39,20 +39,41 @@ and 32 MiB.
 For any packets and any settings:
 - Each bucket's tokens stay between zero and its burst size, and the marker's arithmetic can't overflow.
 - In color-aware mode, a packet that arrived yellow is never marked green, and a red one stays red.
-- The green, yellow and red counts are those of the marked packets, and add up to the number of packets.
+- Each color's count and bytes are those of the packets that were marked that color, and they add up to
+  the trace's packets and bytes.
 - Refilling in whole bytes changes no color. Each is the one that RFC 2698's rules give with buckets that
   fill continuously (src/ideal.stet). So the same packets and settings always get the same colors.
 - In any stretch of a trace, the green bytes are at most the committed burst plus what the committed rate
   earns in that time. The same holds for the green and yellow bytes together, with the peak settings.
 
-It's also proved that no route edits a saved trace or run, or keeps a run without its trace.
+From a file to a saved run:
+- If a file is accepted, each line that has more than blanks and a comment becomes one packet, in the
+  file's order. Reading a line's fields, and that a good file is accepted, are only tested.
+- The packets that are read from the store are the ones that were saved, in the same order. No route
+  changes them while their trace is kept.
+- A run is saved with its settings, under the trace that was read for it. Its totals are the ones that
+  RFC 2698's rules give for those packets and settings, and adding up the marks again, as the run's own
+  page does, gives the same.
+- No route edits a saved trace or run, or keeps a run without its trace.
+
+The proofs take Stet's store at its word. They don't follow a route from one step to the next, so it's
+only tested that a route passes on the file, the trace and the settings that it was asked for. A run is
+worked out just before the change that saves it, which relies on a deleted trace's id never being used
+again.
 
 ## What's tested, or checked as it runs
 
-Reading a trace file and a form, storing the packets, and all that the pages, charts and CSV show, are only tested. So are
-the split of bytes among the colors, and recovery from crashes and a full disk. The pages are tested
-as text, and not in a browser. A script runs the largest trace through the built server, and checks
-every row of its CSV against a separate marker.
+These are only tested:
+- Reading the form of settings, and all that the pages, charts and CSV show. The pages are tested as text,
+  and not in a browser.
+- The limits: a trace's size, 1,000 runs, four requests at once, and 1 GiB of files, which test/quota.sh
+  fills on the built server. That script is skipped if the disk has less than 3 GB free. The limit of
+  100,000 traces is Stet's own, and isn't tested here.
+- Recovery from crashes and a full disk.
 
-A stored trace's order and number of packets are checked each time that it's read, and a run's counts
-are checked against that number when the run is saved.
+test/largest.sh runs the largest trace through the built server, and checks its totals and every row of
+its CSV against a separate marker.
+
+Each time that a stored trace is read, it's checked that its packets are in order and that none is
+missing. A run's counts are checked against the trace's number of packets when the run is saved. A request
+that fails one of these checks gets 500, and saves nothing.
