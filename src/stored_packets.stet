@@ -24,8 +24,6 @@ spec fn State.has_batches_of(self, other: State, id: Text) -> Bool {
 pub proof fn same_batches_hold_same_packets(a: State, b: State, id: Text) {
   require a.has_batches_of(b, id)
   claim a.packets_of(id) == b.packets_of(id)
-
-  same_batches_join_alike(a, b, id, a.batches.count_in(:under(id)))
 }
 
 proof fn same_batches_join_alike(a: State, b: State, id: Text, count: Int) {
