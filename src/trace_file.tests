@@ -49,3 +49,8 @@ test "a damaged line is read or refused, and never skipped" (noise: List<u8>, at
   trace = parse(contents) catch _ { return }
   expect trace.packets.size >= 2
 }
+
+test "a comment can't hide the packets on lines that end with just a CR" {
+  expect parse("0 1500 # first\r10 1500\r20 1500\r") fails :line(1, _)
+  expect parse("0 1500\n# second capture\r10 1500\r20 1500\r") fails :line(2, _)
+}
