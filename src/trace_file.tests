@@ -54,3 +54,41 @@ test "a comment can't hide the packets on lines that end with just a CR" {
   expect parse("0 1500 # first\r10 1500\r20 1500\r") fails :line(1, _)
   expect parse("0 1500\n# second capture\r10 1500\r20 1500\r") fails :line(2, _)
 }
+
+table Ending | text: Str {
+  lf         | "\n"
+  cr_lf      | "\r\n"
+  cr_cr_lf   | "\r\r\n"
+  cr         | "\r"
+}
+
+table Comment | text: Str {
+  absent      | ""
+  empty       | "#"
+  words       | " # first, of 2"
+  like_packet | "#7 64 red"
+}
+
+// A line as an editor shows it. It's a packet if it has a size.
+data Written { size: PacketBytes?, comment: Comment, ending: Ending }
+
+test "whatever its comments and line endings, a file is refused or keeps every packet" (
+  lines: List<Written>,
+) {
+  var contents = "", packets = List<Packet>()
+  for time, line in lines {
+    if line.size is some(size) {
+      contents.add("{time} {size}")
+      packets.push(Packet { time, size })
+    }
+
+    contents.add("{line.comment.text}{line.ending.text}")
+  }
+
+  trace = parse(contents) catch _ {
+    expect packets.is_empty() or lines.any(line => line.ending == :cr)
+    return
+  }
+
+  expect trace.packets == packets
+}
