@@ -31,8 +31,8 @@ Rates are in bits per second, and bursts and tokens are in bytes. The mode is `b
     120000  64    yellow
 
 Each line is a packet, and its fields are separated by spaces and tabs, or by commas. Times are whole
-numbers that never go down. A color is `green`, `yellow` or `red`. A trace can have 1,000,000 packets
-and 32 MiB.
+numbers that never go down. A color is `green`, `yellow` or `red`. Lines end with LF or CR LF, and a file
+that separates them with just a CR is refused. A trace can have 1,000,000 packets and 32 MiB.
 
 ## What's proved
 

@@ -64,6 +64,7 @@ test "a bad upload is explained, and isn't saved" {
   with_server(() => {
     unsorted = upload("unsorted.txt", "5 64\n4 64\n")
     expect unsorted.status() == 400 and unsorted.contains("Line 2: this packet's time is earlier")
+    expect upload("mac.txt", "# note\r5 64\r").contains("Line 1: it ends with just a CR")
     expect upload("empty.txt", "").contains("The trace has no packets.")
     expect upload("n".repeat(256), sample).status() == 400
     expect anonymous().post("/traces", "trace=0+64", :form).status() == 415

@@ -7,7 +7,7 @@ pub const max_packets = 1_000_000
 
 const byte_order_mark = "\u{feff}"
 
-pub type Fault = fields | time | size | color | out_of_order | too_many_packets
+pub type Fault = line_ending | fields | time | size | color | out_of_order | too_many_packets
 pub type Invalid = empty | line(number: Int, fault: Fault)
 
 pub fn Invalid.message(self) -> Text {
@@ -19,6 +19,7 @@ pub fn Invalid.message(self) -> Text {
 
 fn Fault.advice(self) -> Text {
   match self {
+    :line_ending => "it ends with just a CR, so save the file with LF or CR LF line endings"
     :fields => "write an arrival time, a size and an optional color"
     :time => "the time must be a whole number of nanoseconds, from 0 to {Int.max_value()}"
     :size => "the size must be a whole number of bytes, from 1 to {max_packet_bytes}"
@@ -48,6 +49,11 @@ pub fn parse(contents: [u8], packet_limit: Size = max_packets) -> Trace {
   var trace = Trace(), number = 0
   for line in (contents.strip_prefix(byte_order_mark) else contents).split('\n') {
     number += 1
+
+    // An editor shows a CR as the end of a line, so a comment that ran on past one could hide
+    // packets.
+    if line.trim().has('\r') { fail Invalid.line(number, :line_ending) }
+
     (before_comment, _) = line.cut('#')
     text = before_comment.trim()
     if text.is_empty() { continue }

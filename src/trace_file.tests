@@ -19,7 +19,7 @@ expect parse("# nothing\n\n") fails :empty
 expect parse("# note\n\n5") fails :line(3, :fields)
 expect parse("5 64 red extra") fails :line(1, :fields)
 expect parse("5,,red") fails :line(1, :fields)
-expect parse("5 64\r6 64\r7 64") fails :line(1, :fields)
+expect parse("5 64\r6 64\r7 64") fails :line(1, :line_ending)
 expect parse("-1 64") fails :line(1, :time)
 expect parse("0.5 64") fails :line(1, :time)
 expect parse("9223372036854775808 64") fails :line(1, :time)
@@ -51,8 +51,8 @@ test "a damaged line is read or refused, and never skipped" (noise: List<u8>, at
 }
 
 test "a comment can't hide the packets on lines that end with just a CR" {
-  expect parse("0 1500 # first\r10 1500\r20 1500\r") fails :line(1, _)
-  expect parse("0 1500\n# second capture\r10 1500\r20 1500\r") fails :line(2, _)
+  expect parse("0 1500 # first\r10 1500\r20 1500\r") fails :line(1, :line_ending)
+  expect parse("0 1500\n# second capture\r10 1500\r20 1500\r") fails :line(2, :line_ending)
 }
 
 table Ending | text: Str {
