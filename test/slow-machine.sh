@@ -1,7 +1,7 @@
 #!/bin/sh
 set -e
 # Each route has a limit on its CPU time, which has to leave room for a slower machine than this one.
-# So this handles the largest trace on a server that valgrind makes two to five times slower.
+# So this gives every route its largest job, on a server that valgrind makes two to five times slower.
 
 if ! command -v valgrind >/dev/null; then
   echo "needs valgrind" >"$SKIP_FILE"
@@ -38,11 +38,28 @@ awk 'BEGIN {
 }' >largest.txt
 call 303 -F trace=@largest.txt "$URL/traces"
 trace=$location
+settings="committed_rate=4000000&committed_burst=9000&peak_rate=8000000&peak_burst=20000&mode=aware"
+for _ in $(seq 8); do call 303 "$trace/runs" -d "$settings"; done
+call 200 "$trace/original"
+cmp reply largest.txt
+call 200 "$trace/runs/1"
+call 200 "$trace/runs/1/marked.csv"
+call 200 "$trace/compare?run=1&run=2&run=3&run=4&run=5&run=6&run=7&run=8"
 
-# After a restart, the packets have to be read from the disk.
+# A full page of traces, and one of them with the most runs.
+echo "0 1" >small.txt
+for _ in $(seq 50); do call 303 -F trace=@small.txt "$URL/traces"; done
+most_runs=$location
+curl -sS -d "$settings" "$most_runs/runs?try=[1-1000]" >/dev/null
+call 200 "$URL/"
+call 200 "$most_runs"
+grep -q ">Run 1000<" reply
+
+# Deleting is slowest after a restart, when the packets have to be read from the disk.
 kill $server
 wait $server
 start
-
-call 303 -X POST "$trace/delete"
-call 404 "$trace"
+for doomed in "$trace" "$most_runs"; do
+  call 303 -X POST "$doomed/delete"
+  call 404 "$doomed"
+done
