@@ -72,7 +72,8 @@ These are only tested:
 - Recovery from crashes and a full disk.
 
 test/largest.sh runs the largest trace through the built server, and checks its totals and every row of
-its CSV against a separate marker.
+its CSV against a separate marker. test/slow-machine.sh gives each route its largest job on a server that
+valgrind slows down, and is skipped if there's no valgrind.
 
 Each time that a stored trace is read, it's checked that its packets are in order and that none is
 missing. A run's counts are checked against the trace's number of packets when the run is saved. A request

@@ -7,7 +7,9 @@ import ./state { database, LoadedTrace }
 // The largest trace takes over 100 MB while it's being marked, so only a few are handled at once.
 const max_at_once = 4
 
-pub fn options() -> http.Options { http.Options { cpu: 10s, time_limit: 60s } }
+// For each route that saves, reads or deletes a trace's packets. A trace's size already bounds that
+// work, so a shorter CPU limit would only refuse good requests on a slow machine.
+pub fn options() -> http.Options { http.Options { cpu: 60s, time_limit: 60s } }
 
 pub fn in_turn<R, E>(work: fn() -> R fails E) -> R {
   slots.run_when_free("traces", () => max_at_once, 30s, work)

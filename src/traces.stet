@@ -27,7 +27,7 @@ pub fn add_routes(edit router: http.Router<()>) {
   router.read("GET /", list)
   router.read("GET /traces/:id", show)
   router.stream("GET /traces/:id/original", download_original)
-  router.write("POST /traces/:id/delete", delete)
+  router.with(heavy.options(), group => group.write("POST /traces/:id/delete", delete))
   upload_options = http.Options {
     ..heavy.options(),
     max_body: trace_file.max_bytes + form_overhead,

@@ -1,7 +1,7 @@
 #!/bin/sh
 set -e
 # Each route has a limit on its CPU time, which has to leave room for a slower machine than this one.
-# So this gives every route its largest job, on a server that valgrind makes two to five times slower.
+# So this gives every route its largest job, on a server that valgrind makes several times slower.
 
 if ! command -v valgrind >/dev/null; then
   echo "needs valgrind" >"$SKIP_FILE"
@@ -12,9 +12,9 @@ fail() { echo "$1" >&2; exit 1; }
 
 # The first argument is the status that's wanted, and the rest are for curl. The body goes to `reply`.
 call() {
-  wanted=$1; shift
+  wanted=$1; shift; asked=$*
   set -- $(curl -sS -o reply -w '%{http_code} %{redirect_url}' "$@")
-  [ "$1" = "$wanted" ] || fail "got $1 instead of $wanted: $(grep problem.*alert reply)"
+  [ "$1" = "$wanted" ] || fail "$asked: got $1 instead of $wanted: $(grep problem.*alert reply)"
   location=$2
 }
 
