@@ -9,6 +9,13 @@
   the next refill. A full bucket carries nothing.
 - **What color is a packet that came with none, in color-aware mode?** Green.
 - **Who may use it?** SPEC.md has no accounts, so everyone who can reach the server shares one bench.
+- **Should the 1 GiB cover more than the uploaded files?** Today it doesn't. A trace's stored packets
+  take about as much disk again. Runs are kept in memory and limited only per trace, so one caller can
+  make enough of them that nobody can save more until traces are deleted.
+- **Should a marked trace upload again,** to feed one policer's colors to the next? Today its CSV is
+  refused, until it's cut down to the time, size and color, with no heading.
+- **Should an upload that's sent twice be saved once?** Today it makes two traces, even with the same
+  `idempotency-key` header. A run that's sent twice with one key is saved once.
 
 ## What must always hold
 1. A bucket never holds less than zero tokens, or more than its burst size.
@@ -34,11 +41,13 @@
   same file.
 - A trace's runs are numbered from 1, and it can have 1,000. One more gets 409.
 - All uploaded files together can take 1 GiB, and an upload that doesn't fit gets 403. Deleting a trace
-  frees its share at once. There can be 100,000 traces, and one more gets 507.
+  frees its share at once. There can be 100,000 traces, and one more gets 507, which says just
+  "too_many_files".
 - Deleting a trace deletes its runs. A run can't be deleted alone.
 - A comparison takes 2 to 8 runs, all of one trace.
 - Tables of packets have 200 rows to a page. The CSV has every packet, with the tokens in each bucket
   before and after it.
-- Only four requests work on traces at once. Others wait up to 30 s, and then get 503.
+- Only four requests work on traces at once. Others wait up to 30 s, and then get 503. Deleting a
+  trace doesn't count as one of them.
 - Pages and downloads mark the saved packets again, so a release has to mark them just as the last one
   did.

@@ -11,7 +11,8 @@ side, and download a marked trace as CSV.
     tmp/main
 
 Then open http://127.0.0.1:8080. `HOST` and `PORT` change the address, `HOSTS` lists the names that it
-answers to, and `DATA` is the folder for its data (data/ by default).
+answers to, and `DATA` is the folder for its data (data/ by default). Give it at least 1 GB of memory.
+With less, it may refuse some of the largest uploads and downloads when several come at once.
 
 **There are no accounts.** Anyone who can reach the server can see and delete any trace.
 
@@ -48,7 +49,7 @@ For any packets and any settings:
 
 From a file to a saved run:
 - If a file is accepted, each line that has more than blanks and a comment becomes one packet, in the
-  file's order. Reading a line's fields, and that a good file is accepted, are only tested.
+  file's order. Reading a line's fields, and refusing lines that end with just a CR, are only tested.
 - The packets that are read from the store are the ones that were saved, in the same order. No route
   changes them while their trace is kept.
 - A run is saved with its settings, under the trace that was read for it. Its totals are the ones that
@@ -56,10 +57,10 @@ From a file to a saved run:
   page does, gives the same.
 - No route edits a saved trace or run, or keeps a run without its trace.
 
-The proofs take Stet's store at its word. They don't follow a route from one step to the next, so it's
-only tested that a route passes on the file, the trace and the settings that it was asked for. A run is
-worked out just before the change that saves it, which relies on a deleted trace's id never being used
-again.
+These proofs assume that Stet's store works, and that it never gives a deleted trace's id to a new one.
+They don't follow a request from start to finish. So it's only tested that a good file or run is accepted,
+that a request uses the file, trace and settings that were sent, and that a delete takes only the trace
+that was named.
 
 ## What's tested, or checked as it runs
 
