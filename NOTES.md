@@ -11,7 +11,7 @@
 - **Who may use it?** SPEC.md has no accounts, so everyone who can reach the server shares one bench.
 - **Should the 1 GiB cover more than the uploaded files?** Today it doesn't. A trace's stored packets
   take about as much disk again. Runs are kept in memory and limited only per trace, so one caller can
-  make enough of them that nobody can save more until traces are deleted.
+  fill the server's memory with them, and then anyone's next run may get 507.
 - **Should a marked trace upload again,** to feed one policer's colors to the next? Today its CSV is
   refused, until it's cut down to the time, size and color, with no heading.
 - **Should an upload that's sent twice be saved once?** Today it makes two traces, even with the same
