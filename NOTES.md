@@ -1,21 +1,7 @@
 # Notes
 
 ## Open questions
-- **Which marker?** SPEC.md names no standard. This is RFC 2698's, so both buckets start full, a green
-  packet draws on both, and the peak rate can't be below the committed rate. RFC 4115's marker, which
-  some routers use, gives other colors.
-- **What happens to a fraction of a byte?** SPEC.md says that refill is in whole bytes. Dropping the
-  fraction at each packet would starve a bucket when packets are close together, so it's carried to
-  the next refill. A full bucket carries nothing.
-- **What color is a packet that came with none, in color-aware mode?** Green.
-- **Who may use it?** SPEC.md has no accounts, so everyone who can reach the server shares one bench.
-- **Should the 1 GiB cover more than the uploaded files?** Today it doesn't. A trace's stored packets
-  take about as much disk again. Runs are kept in memory and limited only per trace, so one caller can
-  fill the server's memory with them, and then anyone's next run may get 507.
-- **Should a marked trace upload again,** to feed one policer's colors to the next? Today its CSV is
-  refused, until it's cut down to the time, size and color, with no heading.
-- **Should an upload that's sent twice be saved once?** Today it makes two traces, even with the same
-  `idempotency-key` header. A run that's sent twice with one key is saved once.
+None.
 
 ## What must always hold
 1. A bucket never holds less than zero tokens, or more than its burst size.
@@ -28,8 +14,18 @@
 6. A saved trace or run never changes, and a run is never kept without its trace.
 7. A trace's stored packets are those of its file, and a run's saved totals are those of its trace under
    its settings.
+8. A run with the settings that a search offers marks no packet down. All are green in color-blind mode,
+   and each keeps its color in color-aware mode.
+9. No burst or rate that a search finds is larger than it has to be. With one byte or one bit/s less,
+   where that's allowed, some packet finds that bucket short.
 
 ## Other rules
+- The marker is RFC 2698's, and not RFC 4115's. So both buckets start full, a green packet draws on both,
+  and the peak rate can't be below the committed rate.
+- A fraction of a byte is carried to the next refill, since dropping it would starve a bucket when packets
+  are close together. A full bucket carries nothing.
+- In color-aware mode, a packet that came with no color is green.
+- There are no accounts, so everyone who can reach the server shares one bench.
 - A rate may be 0, and that bucket then never refills. A burst is at least 1 byte.
 - A packet that's larger than the committed burst is never green, and one that's larger than the peak
   burst is always red.
@@ -38,11 +34,16 @@
 - A trace with a bad line, a time that goes back or no packets is refused whole, and the first bad line
   is named. Nothing is skipped or sorted. Blank lines, and anything after a #, are ignored.
 - A trace is named after its file, in at most 255 characters. Each upload is a new trace, even of the
-  same file.
+  same file with the same `idempotency-key` header. A run that's sent twice with one key is saved once.
+- A marked trace's CSV is refused as an upload, until it's cut down to the time, size and color, with no
+  heading.
 - A trace's runs are numbered from 1, and it can have 1,000. One more gets 409.
 - All uploaded files together can take 1 GiB, and an upload that doesn't fit gets 403. Deleting a trace
   frees its share at once. There can be 100,000 traces, and one more gets 507, which says just
   "too_many_files".
+- The 1 GiB covers only the uploaded files. A trace's stored packets take about as much disk again. Runs
+  are kept in memory and limited only per trace, so one caller can fill the server's memory with them, and
+  then anyone's next run may get 507.
 - Deleting a trace deletes its runs. A run can't be deleted alone.
 - A comparison takes 2 to 8 runs, all of one trace.
 - Tables of packets have 200 rows to a page. The CSV has every packet, with the tokens in each bucket
@@ -51,3 +52,26 @@
   trace doesn't count as one of them.
 - Pages and downloads mark the saved packets again, so a release has to mark them just as the last one
   did.
+
+### Searches for the smallest bursts or rates
+- In color-blind mode, every packet *needs* both buckets. In color-aware mode, one that arrived yellow
+  needs only the peak bucket, and a red one needs neither.
+- Each bucket gets its own answer: the smallest whole burst or rate at which it's never short of tokens,
+  when just the packets that need it draw on it.
+- A bucket's deciding packets are found with one byte or one bit/s off its answer. Of the packets that
+  need it, they end at the first to find it short, and start at the last, up to and including that one, to
+  find it full. They're numbered as on a run's page, and are "none" if the answer is the least allowed.
+- A bucket's average load is the bytes of the packets that need it, over the time from the trace's first
+  packet to its last, in bit/s and rounded up. Packets that arrive at that last time are left out. It's
+  "none" if no time passes.
+- A bucket whose rate in the table is below its average load gets a warning that a longer capture would
+  need more.
+- If a burst is too small even at 2^63 - 1 bit/s, that bucket's rate reads "no rate is enough". Its
+  deciding packets are those at that rate, it gets no warning, and no run is offered. The page is still a
+  200, and answers for the other bucket.
+- If the committed rate found is above the peak rate found, the offered run's peak rate is raised to match,
+  and the page says so. The table and the warning keep the rate found.
+- Bad or missing settings get 400, with a run's messages and the form as it was filled in. An unknown trace
+  gets 404, whatever the settings.
+- A search saves nothing, works on a trace that has 1,000 runs, and counts among the four requests. On the
+  largest trace it takes at most 5 s.
