@@ -1,0 +1,68 @@
+// Finds the smallest burst or rate at which a bucket has enough tokens for a trace.
+import ./bucket { BitsPerSecond, BurstBytes, parts_per_byte }
+import ./marker { Mode }
+import ./trace { Color, Packet, Trace }
+
+pub type Role = committed | peak
+
+// The packets that need the bucket in this role. Only they draw on it.
+pub data Demand { role: Role, mode: Mode }
+
+fn Demand.includes(self, packet: Packet) -> Bool {
+  needs(@mode, packet.incoming else :green, @role)
+}
+
+table needs(mode: Mode, incoming: Color, role: Role) -> Bool {
+  :blind | _       | _          => true
+  :aware | :green  | _          => true
+  :aware | :yellow | :peak      => true
+  :aware | :yellow | :committed => false
+  :aware | :red    | _          => false
+}
+
+// The indexes of the packets at both ends.
+pub data Stretch { first: Size, last: Size }
+
+pub data Answer { rate: BitsPerSecond, burst: BurstBytes, deciding: Stretch? }
+
+pub fn smallest_burst(trace: Trace, demand: Demand, rate: BitsPerSecond) -> Answer {
+  var debt: i128 = 0, deepest: i128 = 0
+  for at, packet in trace.packets {
+    debt = repay(debt, rate, trace, at)
+    if demand.includes(packet) { debt += in_parts(packet.size) }
+    deepest = max(deepest, debt)
+  }
+
+  burst = max(Int(deepest.div_round(parts_per_byte, :ceiling) else never), 1)
+  deciding = if burst > 1 { first_shortage(trace, demand, rate, burst - 1) } else { none }
+  Answer { rate, burst, deciding }
+}
+
+// Returns the stretch from the last packet to find the bucket full to the first to find it short.
+fn first_shortage(
+  trace: Trace,
+  demand: Demand,
+  rate: BitsPerSecond,
+  burst: BurstBytes,
+) -> Stretch? {
+  var debt: i128 = 0, last_full: Size = 0
+  for at, packet in trace.packets {
+    debt = repay(debt, rate, trace, at)
+    if not demand.includes(packet) { continue }
+    if debt == 0 { last_full = at }
+    debt += in_parts(packet.size)
+    if debt > in_parts(burst) { return Stretch { first: last_full, last: at } }
+  }
+
+  none
+}
+
+// A bucket's debt is the parts that it lacks of being full. Unlike a Bucket's tokens, that doesn't
+// depend on the burst, and takes no division. This returns what's left of it when packet `at`
+// arrives.
+fn repay(debt: i128, rate: BitsPerSecond, trace: Trace, at: Size) -> i128 {
+  elapsed = if at == 0 { 0 } else { trace.packets[at].time - trace.packets[at - 1].time }
+  max(debt - i128(rate) * elapsed, 0)
+}
+
+fn in_parts(bytes: Int) -> i128 { i128(bytes) * parts_per_byte }

@@ -1,0 +1,92 @@
+import ./bucket { Bucket }
+import ./trace_file
+
+fn trace_of(text: Str) -> Trace {
+  trace_file.parse(text) catch _ { panic("a valid trace") }
+}
+
+fn stretch(first: Size, last: Size) -> Stretch? { Stretch { first, last } }
+
+const blind = Demand { role: :committed, mode: :blind }
+
+test "a burst is rounded up to a whole byte" {
+  // 37.5 bytes are earned between the packets.
+  answer = smallest_burst(trace_of("0 100\n3000 100"), blind, 100_000_000)
+  expect answer.burst == 163 and answer.deciding == stretch(0, 1)
+}
+
+test "the first of two equal bursts decides, and packets that don't need the bucket end neither" {
+  trace = trace_of("0 9 red\n0 5\n0 9 yellow\n0 5\n0 9 red\n1000000000 10")
+  answer = smallest_burst(trace, Demand { role: :committed, mode: :aware }, 8_000)
+  expect answer.burst == 10 and answer.deciding == stretch(1, 3)
+}
+
+test "the least burst has no deciding packets" {
+  answer =
+    smallest_burst(trace_of(each("0 1", "0 64 red")), Demand { role: :peak, mode: :aware }, 0)
+  expect answer.burst == 1 and answer.deciding is none
+}
+
+test "the highest rate and the longest gap don't overflow" {
+  trace = trace_of("0 4294967295\n9223372036854775807 4294967295\n9223372036854775807 1")
+  answer = smallest_burst(trace, blind, Int.max_value())
+  expect answer.burst == 4_294_967_296 and answer.deciding == stretch(1, 2)
+}
+
+// The ticket's words, on the bucket that runs use.
+fn shortage_in_a_bucket(
+  trace: Trace,
+  demand: Demand,
+  rate: BitsPerSecond,
+  burst: BurstBytes,
+) -> Stretch? {
+  var bucket = Bucket.full(rate, burst), now = 0, found_full = List<Size>()
+  for at, packet in trace.packets {
+    if demand.mode == :aware {
+      if packet.incoming == :red { continue }
+      if packet.incoming == :yellow and demand.role == :committed { continue }
+    }
+
+    bucket.refill(packet.time - now)
+    now = packet.time
+    if bucket.tokens == burst { found_full.push(at) }
+    if bucket.tokens < packet.size { return stretch(found_full[found_full.size - 1], at) }
+    bucket.spend(packet.size)
+  }
+
+  none
+}
+
+// Small numbers make ties, and buckets that fill just as a packet arrives. The large ones reach the
+// ends of each range.
+type Small = Int where 0 <= it <= 12
+type Arrivals = small(List<(Small, Small, Color?)>) | large(List<Packet>)
+
+fn Arrivals.trace(self) -> Trace {
+  var trace = Trace(), time = 0
+  match self {
+    :small(arrivals) => for (gap, extra_bytes, incoming) in arrivals {
+      time += gap * 1_000_000_000
+      expect trace.push(Packet { time, size: 1 + extra_bytes, incoming })
+    }
+    :large(packets) => for packet in packets.sorted_by(packet => packet.time) {
+      expect trace.push(packet)
+    }
+  }
+
+  trace
+}
+
+test "the burst found is the least that a real bucket needs" (
+  arrivals: Arrivals,
+  demand: Demand,
+  rate: BitsPerSecond,
+) {
+  trace = arrivals.trace()
+  Answer { burst, deciding, .. } = smallest_burst(trace, demand, rate)
+  expect shortage_in_a_bucket(trace, demand, rate, burst) is none
+  expect (deciding is none) == (burst == 1)
+  if burst > 1 {
+    expect deciding == shortage_in_a_bucket(trace, demand, rate, burst - 1)
+  }
+}
