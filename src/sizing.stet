@@ -23,7 +23,8 @@ table needs(mode: Mode, incoming: Color, role: Role) -> Bool {
 // The indexes of the packets at both ends.
 pub data Stretch { first: Size, last: Size }
 
-pub data Answer { rate: BitsPerSecond, burst: BurstBytes, deciding: Stretch? }
+// The rate is none if no rate is enough.
+pub data Answer { rate: BitsPerSecond?, burst: BurstBytes, deciding: Stretch? }
 
 pub fn smallest_burst(trace: Trace, demand: Demand, rate: BitsPerSecond) -> Answer {
   var debt: i128 = 0, deepest: i128 = 0
@@ -36,6 +37,28 @@ pub fn smallest_burst(trace: Trace, demand: Demand, rate: BitsPerSecond) -> Answ
   burst = max(Int(deepest.div_round(parts_per_byte, :ceiling) else never), 1)
   deciding = if burst > 1 { first_shortage(trace, demand, rate, burst - 1) } else { none }
   Answer { rate, burst, deciding }
+}
+
+pub fn smallest_rate(trace: Trace, demand: Demand, burst: BurstBytes) -> Answer {
+  var too_low: BitsPerSecond = 0, enough: BitsPerSecond = Int.max_value()
+  if first_shortage(trace, demand, enough, burst) is some(deciding) {
+    return Answer { rate: none, burst, deciding }
+  }
+
+  if first_shortage(trace, demand, too_low, burst) is none {
+    return Answer { rate: 0, burst, deciding: none }
+  }
+
+  while enough - too_low > 1 {
+    middle = too_low + (enough - too_low) / 2
+    if first_shortage(trace, demand, middle, burst) is none {
+      enough = middle
+    } else {
+      too_low = middle
+    }
+  }
+
+  Answer { rate: enough, burst, deciding: first_shortage(trace, demand, too_low, burst) }
 }
 
 // Returns the stretch from the last packet to find the bucket full to the first to find it short.

@@ -33,6 +33,32 @@ test "the highest rate and the longest gap don't overflow" {
   expect answer.burst == 4_294_967_296 and answer.deciding == stretch(1, 2)
 }
 
+test "a rate is rounded up to a whole bit a second" {
+  // 50 bytes have to be earned in 3 microseconds.
+  answer = smallest_rate(trace_of("0 100\n3000 100"), blind, 150)
+  expect answer.rate == 133_333_334 and answer.deciding == stretch(0, 1)
+}
+
+test "the lowest rates are found" {
+  trace = trace_of("0 1\n8000000000 1")
+  expect smallest_rate(trace, blind, 2) == Answer { rate: 0, burst: 2, deciding: none }
+  expect smallest_rate(trace, blind, 1) == Answer { rate: 1, burst: 1, deciding: stretch(0, 1) }
+}
+
+test "a rate is found up to the highest that a run allows" {
+  // In 1 ns, the highest rate earns 1,152,921,504.6 bytes.
+  just_enough = smallest_rate(trace_of("0 1152921504\n1 1152921504"), blind, 1_152_921_504)
+  expect just_enough.rate == 9_223_372_032_000_000_000
+  too_much = smallest_rate(trace_of("0 1152921505\n1 1152921505"), blind, 1_152_921_505)
+  expect too_much.rate is none and too_much.deciding == stretch(0, 1)
+}
+
+test "if no rate is enough, the deciding packets are those at the highest" {
+  // At any ordinary rate, the second packet would be the first to find the bucket short.
+  answer = smallest_rate(trace_of("0 100\n1 100\n2 60\n2 60"), blind, 100)
+  expect answer.rate is none and answer.deciding == stretch(2, 3)
+}
+
 // The ticket's words, on the bucket that runs use.
 fn shortage_in_a_bucket(
   trace: Trace,
@@ -88,5 +114,31 @@ test "the burst found is the least that a real bucket needs" (
   expect (deciding is none) == (burst == 1)
   if burst > 1 {
     expect deciding == shortage_in_a_bucket(trace, demand, rate, burst - 1)
+  }
+}
+
+test "the rate found is the least that a real bucket needs" (
+  arrivals: Arrivals,
+  demand: Demand,
+  room: Small,
+  is_roomy: Bool,
+) {
+  // A burst near the largest packet's size most often leaves something for the rate to do.
+  trace = arrivals.trace()
+  largest = trace.packets.map(packet => packet.size).max() else 1
+  burst = if is_roomy { largest + room } else { 1 + room }
+  answer = smallest_rate(trace, demand, burst)
+  match answer.rate {
+    none => {
+      expect answer.deciding is not none
+      expect answer.deciding == shortage_in_a_bucket(trace, demand, Int.max_value(), burst)
+    }
+    some(rate) => {
+      expect shortage_in_a_bucket(trace, demand, rate, burst) is none
+      expect (answer.deciding is none) == (rate == 0)
+      if rate > 0 {
+        expect answer.deciding == shortage_in_a_bucket(trace, demand, rate - 1, burst)
+      }
+    }
   }
 }
