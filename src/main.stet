@@ -13,6 +13,7 @@ import server/saved_state_disk
 import ./compare
 import ./layout
 import ./runs
+import ./searches
 import ./state { database }
 import ./traces
 
@@ -20,6 +21,7 @@ fn add_routes(edit router: http.Router<()>) {
   traces.add_routes(edit router)
   runs.add_routes(edit router)
   compare.add_routes(edit router)
+  searches.add_routes(edit router)
   router.health("/healthz", () => true)
 }
 

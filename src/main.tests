@@ -32,6 +32,10 @@ pub fn post_run(trace: Str, form: Str) -> Reply { anonymous().post("{trace}/runs
 // Returns the path of the new run.
 fn run_in(trace: Str, mode: Str) -> Text { post_run(trace, slow_link(mode)).header("location") }
 
+fn searches_of(trace: Str) -> List<Text> {
+  ["{trace}/smallest-bursts?{slow_link("blind")}", "{trace}/smallest-rates?{slow_link("blind")}"]
+}
+
 // Returns the text of each of a page's table rows, with a space between its cells.
 pub fn rows_of(path: Str) -> List<Text> {
   get(path).body.split_text("<tr").list()[1..].map(row => {
@@ -250,7 +254,7 @@ test "differences are shown a page at a time" {
   })
 }
 
-fn delete(trace: Str) -> Reply { anonymous().post("{trace}/delete", "", :form) }
+pub fn delete(trace: Str) -> Reply { anonymous().post("{trace}/delete", "", :form) }
 
 test "deleting a trace takes its runs with it, and leaves the others" {
   with_server(() => {
@@ -329,21 +333,22 @@ test "while four requests work on traces, each other one waits 30 s and gets 503
     trace = upload_sample()
     for mode in ["blind", "aware"] { _ = run_in(trace, mode) }
     pages = ["runs/1", "runs/1/marked.csv", "compare?run=1&run=2"].map(page => "{trace}/{page}")
+      + searches_of(trace)
     holding_turns(3, () => { expect pages.all(page => get(page).status() == 200) })
     holding_turns(4, () => {
       expect ["/", trace, "{trace}/original", "/healthz"].all(page => get(page).status() == 200)
-      answers = tasks.map_index(5, i => {
+      answers = tasks.map_index(7, i => {
         sent_at = Clock.monotonic()
         reply = match i {
-          3 => upload("refused.txt", sample)
-          4 => post_run(trace, slow_link("blind"))
+          5 => upload("refused.txt", sample)
+          6 => post_run(trace, slow_link("blind"))
           else => get(pages[i])
         }
 
         (reply.status(), (Clock.monotonic() - sent_at).seconds())
       })
 
-      expect answers == List.filled(5, (503, 30))
+      expect answers == List.filled(7, (503, 30))
     })
 
     // The refused writes saved nothing, and the turns are free again.
@@ -360,6 +365,7 @@ test "a trace takes 1,000 runs, and only one of three callers gets the last" {
     expect replies.map(reply => reply.status()).sorted() == [303, 409, 409]
     expect replies.any(reply => reply.contains("A trace can have at most 1000 runs."))
     expect get("{trace}/runs/1000").status() == 200 and get("{trace}/runs/1001").status() == 404
+    expect searches_of(trace).all(page => get(page).status() == 200)
     expect rows_of(trace)[1..].size == 1_000
 
     other = upload_sample()

@@ -1,8 +1,9 @@
-// The form in which an engineer chooses a run's settings.
+// The forms in which an engineer chooses a run's settings, or gives some and searches for the rest.
 import markup
 import server/http
 import ./bucket { BitsPerSecond, BurstBytes }
 import ./marker { Mode, Settings }
+import ./sizing { Question }
 
 // The fields are text, so that a form with a mistake can be sent back as it was filled in.
 pub data SettingsForm is http.Form {
@@ -12,6 +13,9 @@ pub data SettingsForm is http.Form {
   peak_burst: Text = "",
   mode: Text = "",
 }
+
+// What a search finds. Its form has the other settings.
+pub type Search = bursts | rates
 
 pub data Mistake { message: Text }
 
@@ -40,13 +44,38 @@ pub fn SettingsForm.settings(self) -> Settings {
   committed_burst = parse_burst("committed", @committed_burst)
   peak_rate = parse_rate("peak", @peak_rate)
   peak_burst = parse_burst("peak", @peak_burst)
-  mode = Mode.from_name(@mode)
-    else fail Mistake { message: "Choose color-blind or color-aware mode." }
+  mode = parse_mode(@mode)
+  check_order(committed_rate, peak_rate)
+  Settings { committed_rate, committed_burst, peak_rate, peak_burst, mode }
+}
+
+pub fn SettingsForm.question(self, search: Search) -> Question {
+  match search {
+    :bursts => {
+      committed_rate = parse_rate("committed", @committed_rate)
+      peak_rate = parse_rate("peak", @peak_rate)
+      mode = parse_mode(@mode)
+      check_order(committed_rate, peak_rate)
+      Question { committed: :rate(committed_rate), peak: :rate(peak_rate), mode }
+    }
+    :rates => Question {
+      committed: :burst(parse_burst("committed", @committed_burst)),
+      peak: :burst(parse_burst("peak", @peak_burst)),
+      mode: parse_mode(@mode),
+    }
+  }
+}
+
+fn check_order(committed_rate: BitsPerSecond, peak_rate: BitsPerSecond) {
+  claim succeeds == (committed_rate <= peak_rate)
+
   if peak_rate < committed_rate {
     fail Mistake { message: "The peak rate can't be below the committed rate." }
   }
+}
 
-  Settings { committed_rate, committed_burst, peak_rate, peak_burst, mode }
+fn parse_mode(text: Str) -> Mode {
+  Mode.from_name(text) else fail Mistake { message: "Choose color-blind or color-aware mode." }
 }
 
 fn parse_rate(bucket: Str, text: Str) -> BitsPerSecond {
@@ -64,23 +93,54 @@ fn parse_burst(bucket: Str, text: Str) -> BurstBytes {
 }
 
 pub fn SettingsForm.html(self, trace_id: Str) -> Html {
-  var modes = List<Html>()
-  for mode in Mode.all {
-    modes.push("<option value='{mode.name}' selected={@mode == mode.name}>{mode.title}</option>")
+  """
+    <form class="panel" method="post" action="/traces/{trace_id}/runs">
+    {rate_field("Committed", @committed_rate)}
+    {burst_field("Committed", @committed_burst)}
+    {rate_field("Peak", @peak_rate)}
+    {burst_field("Peak", @peak_burst)}
+    {mode_field(@mode)}
+    <button>Run</button>
+    </form>
+    """
+}
+
+pub fn SettingsForm.search_html(self, trace_id: Str, search: Search) -> Html {
+  given: List<Html> = match search {
+    :bursts => [rate_field("Committed", @committed_rate), rate_field("Peak", @peak_rate)]
+    :rates => [burst_field("Committed", @committed_burst), burst_field("Peak", @peak_burst)]
   }
 
   """
-    <form class="panel" method="post" action="/traces/{trace_id}/runs">
-    <label>Committed rate (bit/s)
-    <input type="number" name="committed_rate" min="0" value="{@committed_rate}" required></label>
-    <label>Committed burst (bytes)
-    <input type="number" name="committed_burst" min="1" value="{@committed_burst}" required></label>
-    <label>Peak rate (bit/s)
-    <input type="number" name="peak_rate" min="0" value="{@peak_rate}" required></label>
-    <label>Peak burst (bytes)
-    <input type="number" name="peak_burst" min="1" value="{@peak_burst}" required></label>
-    <label>Mode <select name="mode">{modes}</select></label>
-    <button>Run</button>
+    <form class="panel" action="/traces/{trace_id}/smallest-{search.name}">
+    {given}
+    {mode_field(@mode)}
+    <button>Find the smallest {search.name}</button>
     </form>
+    """
+}
+
+fn rate_field(bucket: Str, value: Str) -> Html {
+  """
+    <label>{bucket} rate (bit/s)
+    <input type="number" name="{bucket.lower_ascii()}_rate" min="0" value="{value}" required></label>
+    """
+}
+
+fn burst_field(bucket: Str, value: Str) -> Html {
+  """
+    <label>{bucket} burst (bytes)
+    <input type="number" name="{bucket.lower_ascii()}_burst" min="1" value="{value}" required></label>
+    """
+}
+
+fn mode_field(chosen: Str) -> Html {
+  var modes = List<Html>()
+  for mode in Mode.all {
+    modes.push("<option value='{mode.name}' selected={chosen == mode.name}>{mode.title}</option>")
+  }
+
+  """
+    <label>Mode <select name="mode">{modes}</select></label>
     """
 }

@@ -24,3 +24,30 @@ expect mistake_in(SettingsForm { ..suggested(), peak_rate: "10000000" }) == ""
 
 expect mistake_in(SettingsForm { ..suggested(), peak_rate: "9999999" })
   == "The peak rate can't be below the committed rate."
+
+test "a search reads its own settings, and ignores the others" (settings: Settings) {
+  Settings { committed_rate, committed_burst, peak_rate, peak_burst, mode } = settings
+  form = filled_with(settings)
+  expect SettingsForm { ..form, committed_burst: "", peak_burst: "0" }.question(:bursts)
+    == Question { committed: :rate(committed_rate), peak: :rate(peak_rate), mode }
+  expect SettingsForm { ..form, committed_rate: "9", peak_rate: "8" }.question(:rates)
+    == Question { committed: :burst(committed_burst), peak: :burst(peak_burst), mode }
+}
+
+fn mistake_in_search(form: SettingsForm, search: Search) -> Text {
+  _ = form.question(search) catch mistake { return mistake.message }
+  ""
+}
+
+test "a search is refused just when a run is, and with the same message" {
+  numbers = ["", "-1", "0", "1", "1.5", " 2 ", "9223372036854775807", "9223372036854775808"]
+  mode = each("", "blind", "aware", "Blind")
+  for committed in numbers {
+    for peak in numbers {
+      rates = SettingsForm { ..suggested(), committed_rate: committed, peak_rate: peak, mode }
+      expect mistake_in_search(rates, :bursts) == mistake_in(rates)
+      bursts = SettingsForm { ..suggested(), committed_burst: committed, peak_burst: peak, mode }
+      expect mistake_in_search(bursts, :rates) == mistake_in(bursts)
+    }
+  }
+}

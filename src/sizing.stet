@@ -26,7 +26,28 @@ pub data Stretch { first: Size, last: Size }
 // The rate is none if no rate is enough.
 pub data Answer { rate: BitsPerSecond?, burst: BurstBytes, deciding: Stretch? }
 
-pub fn smallest_burst(trace: Trace, demand: Demand, rate: BitsPerSecond) -> Answer {
+// Each bucket has one of its settings given, and the other is to be found.
+pub type Given = rate(BitsPerSecond) | burst(BurstBytes)
+pub data Question { committed: Given, peak: Given, mode: Mode }
+pub data Answers { committed: Answer, peak: Answer, mode: Mode }
+
+pub fn solve(trace: Trace, question: Question) -> Answers uses nothing {
+  Question { committed, peak, mode } = question
+  Answers {
+    committed: smallest(trace, Demand { role: :committed, mode }, committed),
+    peak: smallest(trace, Demand { role: :peak, mode }, peak),
+    mode,
+  }
+}
+
+fn smallest(trace: Trace, demand: Demand, given: Given) -> Answer {
+  match given {
+    :rate(rate) => smallest_burst(trace, demand, rate)
+    :burst(burst) => smallest_rate(trace, demand, burst)
+  }
+}
+
+fn smallest_burst(trace: Trace, demand: Demand, rate: BitsPerSecond) -> Answer {
   var debt: i128 = 0, deepest: i128 = 0
   for at, packet in trace.packets {
     debt = repay(debt, rate, trace, at)
@@ -39,7 +60,7 @@ pub fn smallest_burst(trace: Trace, demand: Demand, rate: BitsPerSecond) -> Answ
   Answer { rate, burst, deciding }
 }
 
-pub fn smallest_rate(trace: Trace, demand: Demand, burst: BurstBytes) -> Answer {
+fn smallest_rate(trace: Trace, demand: Demand, burst: BurstBytes) -> Answer {
   var too_low: BitsPerSecond = 0, enough: BitsPerSecond = Int.max_value()
   if first_shortage(trace, demand, enough, burst) is some(deciding) {
     return Answer { rate: none, burst, deciding }

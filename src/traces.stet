@@ -102,6 +102,10 @@ fn show(_: Anyone, request: Request, id: Str) -> Response {
     <a href="/traces/{id}/original">Download the original</a></p>
     <h2>New run</h2>
     {settings_form.suggested().html(id)}
+    <h2>Smallest bursts for given rates</h2>
+    {settings_form.suggested().search_html(id, :bursts)}
+    <h2>Smallest rates for given bursts</h2>
+    {settings_form.suggested().search_html(id, :rates)}
     <h2>Runs</h2>
     {runs}
     <details><summary>Delete this trace</summary>

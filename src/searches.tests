@@ -1,0 +1,215 @@
+import tasks
+import server/scenarios { power_loss, start }
+import ./main { delete, get, rows_of, upload, with_server }
+
+with scenarios
+
+const trace_a = """
+  0        1000
+  1000000  1000
+  10000000 1500
+  10500000 1500 yellow
+  11000000 1500 red
+  12000000 500
+  20000000 1000
+  """
+
+// Returns the trace's path.
+fn saved(contents: Str) -> Text { upload("link.txt", contents).header("location") }
+
+fn bursts_for(trace: Str, committed_rate: Int, peak_rate: Int, mode: Str = "blind") -> Text {
+  "{trace}/smallest-bursts?committed_rate={committed_rate}&peak_rate={peak_rate}&mode={mode}"
+}
+
+fn rates_for(trace: Str, committed_burst: Int, peak_burst: Int, mode: Str = "blind") -> Text {
+  "{trace}/smallest-rates?committed_burst={committed_burst}&peak_burst={peak_burst}&mode={mode}"
+}
+
+// Returns what a browser would send from the page's form for `action`, or none if there's no such
+// form.
+fn form_on(page: Str, action: Str) -> Text? {
+  form = (try get(page).body.cut_text("action=\"{action}\">").1).cut_text("</form>").0
+  numbers = form.split_text(`<input type="number" name="`).list()[1..].map(input => {
+    "{input.cut('"').0}={(input.cut_text(`value="`).1 else "").cut('"').0}"
+  })
+
+  (before, after) = form.cut_text("' selected")
+  mode = if after is none { "" } else { before.cut_last('\'').1 else "" }
+  "{numbers.join("&")}&mode={mode}"
+}
+
+test "a saved trace's page has both forms, and they work as they are" {
+  with_server(() => {
+    trace = saved(trace_a)
+    power_loss()
+    start([])
+    for (route, fields) in [
+      ("smallest-bursts", "committed_rate=10000000&peak_rate=20000000&mode=blind"),
+      ("smallest-rates", "committed_burst=15000&peak_burst=30000&mode=blind"),
+    ] {
+      expect form_on(trace, "{trace}/{route}") == "{fields}"
+      expect get("{trace}/{route}?{fields}").status() == 200
+    }
+  })
+}
+
+test "the smallest bursts in color-blind mode" {
+  with_server(() => {
+    trace = saved(trace_a)
+    page = bursts_for(trace, 4_000_000, 8_000_000)
+    expect rows_of(page) == [
+      "Bucket Rate (bit/s) Burst (bytes) Deciding packets",
+      "Committed 4,000,000 4,000 3 to 5",
+      "Peak 8,000,000 3,500 3 to 5",
+    ]
+    expect get(page).contains("Smallest bursts for link.txt")
+      and get(page).contains("In color-blind mode")
+    expect get(trace).contains("hasn't been run yet")
+  })
+}
+
+test "the smallest bursts in color-aware mode" {
+  with_server(() => {
+    trace = saved(trace_a)
+    page = bursts_for(trace, 4_000_000, 8_000_000, "aware")
+    expect rows_of(page)[1..] == ["Committed 4,000,000 1,500 1 to 2", "Peak 8,000,000 2,500 3 to 4"]
+    expect get(page).contains("In color-aware mode")
+  })
+}
+
+test "a bucket that never refills needs a burst for the whole trace" {
+  with_server(() => {
+    page = bursts_for(saved(trace_a), 0, 2_800_000)
+    expect rows_of(page)[1..] == ["Committed 0 8,000 1 to 7", "Peak 2,800,000 4,300 3 to 6"]
+  })
+}
+
+test "the smallest rates, where the committed one is higher" {
+  with_server(() => {
+    trace = saved(trace_a)
+    page = rates_for(trace, 3_000, 4_000)
+    expect rows_of(page)[1..]
+      == ["Committed 12,000,000 3,000 3 to 5", "Peak 4,000,000 4,000 3 to 5"]
+    expect get(page).contains("Smallest rates for link.txt")
+  })
+}
+
+test "figures that aren't whole are rounded up" {
+  with_server(() => {
+    trace = saved("0 100\n3000 100")
+    bursts = bursts_for(trace, 1_000_000, 100_000_000)
+    expect rows_of(bursts)[1..] == ["Committed 1,000,000 200 1 to 2", "Peak 100,000,000 163 1 to 2"]
+    rates = rates_for(trace, 150, 100)
+    expect rows_of(rates)[1..]
+      == ["Committed 133,333,334 150 1 to 2", "Peak 266,666,667 100 1 to 2"]
+  })
+}
+
+test "no rate is enough for a burst that's smaller than a packet" {
+  with_server(() => {
+    trace = saved(trace_a)
+    page = rates_for(trace, 1_400, 8_000)
+    expect get(page).status() == 200
+    expect rows_of(page)[1..] == ["Committed no rate is enough 1,400 3 to 3", "Peak 0 8,000 none"]
+  })
+}
+
+test "no rate is enough if even the highest refills too slowly" {
+  with_server(() => {
+    trace = saved("0 4294967295\n1 4294967295")
+    page = rates_for(trace, 8_589_934_589, 4_294_967_295)
+    expect rows_of(page)[1..] == [
+      "Committed 8,000,000,000 8,589,934,589 1 to 2",
+      "Peak no rate is enough 4,294,967,295 1 to 2",
+    ]
+  })
+}
+
+test "a trace in which no time passes" {
+  with_server(() => {
+    trace = saved("5 64 red\n5 64 red")
+    bursts = bursts_for(trace, 1_000, 2_000, "aware")
+    expect rows_of(bursts)[1..] == ["Committed 1,000 1 none", "Peak 2,000 1 none"]
+    rates = rates_for(trace, 127, 128)
+    expect rows_of(rates)[1..] == ["Committed no rate is enough 127 1 to 2", "Peak 0 128 none"]
+  })
+}
+
+test "deciding packets are numbered among all of the trace's, as on a run's page" {
+  with_server(() => {
+    trace = saved("# a comment\n" + "0 1 red\n".repeat(1_000) + "0 5\n\n0 5 yellow\n")
+    expect rows_of(bursts_for(trace, 0, 0, "aware"))[1..]
+      == ["Committed 0 5 1,001 to 1,001", "Peak 0 10 1,001 to 1,002"]
+  })
+}
+
+test "a search's form comes back as it was filled in, with an answer or a mistake" {
+  with_server(() => {
+    trace = saved(trace_a)
+    for (route, fields, status, message) in [
+      ("bursts", "committed_rate=007&peak_rate=9&mode=aware", 200, "Deciding packets"),
+      ("rates", "committed_burst=09&peak_burst=8&mode=aware", 200, "Deciding packets"),
+      (
+        "bursts",
+        "committed_rate=9&peak_rate=8&mode=blind",
+        400,
+        "The peak rate can't be below the committed rate.",
+      ),
+      (
+        "bursts",
+        "committed_rate=&peak_rate=1.5&mode=aware",
+        400,
+        "The committed rate must be a whole number",
+      ),
+      (
+        "rates",
+        "committed_burst=9&peak_burst=0&mode=aware",
+        400,
+        "The peak burst must be a whole number",
+      ),
+      (
+        "rates",
+        "committed_burst=9&peak_burst=8&mode=",
+        400,
+        "Choose color-blind or color-aware mode.",
+      ),
+    ] {
+      page = "{trace}/smallest-{route}?{fields}"
+      expect get(page).status() == status and get(page).contains(message)
+      expect form_on(page, "{trace}/smallest-{route}") == "{fields}"
+    }
+
+    no_mode = get("{trace}/smallest-rates?committed_burst=9&peak_burst=8")
+    expect no_mode.status() == 400 and no_mode.contains("Choose color-blind or color-aware mode.")
+    expect get("{trace}/smallest-bursts").status() == 400
+  })
+}
+
+test "a setting or a file's name can't add markup to a search's page" {
+  with_server(() => {
+    trace = upload("<script>.txt", trace_a).header("location")
+    for page in [rates_for(trace, 1, 1), "{trace}/smallest-rates?peak_burst=%22%3E%3Cscript%3E"] {
+      expect get(page).body.contains("&lt;script&gt;.txt")
+        and not get(page).body.contains("<script>")
+    }
+  })
+}
+
+test "a search that races a delete gets its answer or 404, and later ones get 404" {
+  with_server(() => {
+    trace = saved(trace_a)
+    pages = [bursts_for(trace, 1, 2), rates_for(trace, 3_000, 4_000)]
+    alone = pages.map(page => get(page).body)
+    replies = simulate(only: [], () => tasks.map_index(3, i => {
+      if i == 2 { delete(trace) } else { get(pages[i]) }
+    }))
+
+    expect replies[2].status() == 303
+    for i, page in pages {
+      expect replies[i].status() == 404 or replies[i].body == alone[i]
+      expect get(page).status() == 404
+    }
+
+    expect get(bursts_for(trace, 9, 8)).status() == 404
+  })
+}
