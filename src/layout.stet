@@ -43,6 +43,18 @@ pub fn number_cells(numbers: [Int]) -> List<Html> {
   cells
 }
 
+// For a number that may be too large for an Int.
+pub fn with_commas(number: i128) -> Text {
+  require number >= 0
+
+  if number < 1_000 { return "{number}" }
+  "{with_commas(number / 1_000)},{Int(number % 1_000).zero_pad(3)}"
+}
+
+test "a wide number is written like any other" (number: Size) {
+  expect with_commas(number) == number.with_commas()
+}
+
 // As in "1,250 (12.5%)". Only none is shown as 0%, and only all as 100%, since a single red packet
 // can matter.
 pub fn with_share(part: Int, whole: Int) -> Text {

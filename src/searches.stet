@@ -5,7 +5,7 @@ import server/verbs { Verbs }
 import ./heavy
 import ./layout
 import ./settings_form { Search, SettingsForm }
-import ./sizing { Answer, Answers, Stretch }
+import ./sizing { Finding, Findings, Stretch }
 import ./state { database }
 
 pub fn add_routes(edit router: http.Router<()>) {
@@ -36,33 +36,41 @@ fn show(request: Request, id: Str, form: SettingsForm, search: Search) -> Respon
     return layout.respond(400, title, "{layout.problem(mistake.message)}{own_form}")
   }
 
-  answers = heavy.with_trace(request, id, loaded => sizing.solve(loaded.trace, question))
+  findings = heavy.with_trace(request, id, loaded => sizing.solve(loaded.trace, question))
   layout.respond(200, title, """
     <nav><a href="/traces/{id}">All runs of this trace</a></nav>
     {own_form}
-    <h2>In {answers.mode.title} mode</h2>
-    {answer_table(answers)}
+    <h2>In {findings.mode.title} mode</h2>
+    {bucket_table(findings)}
+    {warning("committed", findings.committed)}{warning("peak", findings.peak)}
     """)
 }
 
-fn answer_table(answers: Answers) -> Html {
+fn bucket_table(findings: Findings) -> Html {
   """
     <table>
-    <thead><tr><th>Bucket</th><th>Rate (bit/s)</th><th>Burst (bytes)</th><th>Deciding packets</th></tr></thead>
-    <tbody>{answer_row("Committed", answers.committed)}{answer_row("Peak", answers.peak)}</tbody>
+    <thead><tr><th>Bucket</th><th>Rate (bit/s)</th><th>Burst (bytes)</th><th>Deciding packets</th>
+    <th>Average load (bit/s)</th></tr></thead>
+    <tbody>{bucket_row("Committed", findings.committed)}{bucket_row("Peak", findings.peak)}</tbody>
     </table>
     <p class="note">With one byte or one bit/s less, the first deciding packet finds the bucket full, and the
     last finds it short.</p>
     """
 }
 
-fn answer_row(bucket: Str, answer: Answer) -> Html {
-  """
-    <tr><td>{bucket}</td><td>{answer.rate?.with_commas() else "no rate is enough"}</td>
-    <td>{answer.burst.with_commas()}</td><td>{answer.deciding.map(stretch => numbers_of(stretch)) else "none"}</td></tr>
-    """
+fn bucket_row(bucket: Str, finding: Finding) -> Html {
+  answer = finding.answer
+  rate = answer.rate?.with_commas() else "no rate is enough"
+  deciding = answer.deciding.map(stretch => numbers_of(stretch)) else "none"
+  load = finding.load.map(load => layout.with_commas(load)) else "none"
+  "<tr><td>{bucket}</td><td>{rate}</td><td>{answer.burst.with_commas()}</td><td>{deciding}</td><td>{load}</td></tr>"
 }
 
 fn numbers_of(stretch: Stretch) -> Text {
   "{(stretch.first + 1).with_commas()} to {(stretch.last + 1).with_commas()}"
+}
+
+fn warning(bucket: Str, finding: Finding) -> Html {
+  if not finding.is_below_load() { return "" }
+  "<p class='warning'>The {bucket} rate is below its average load, so a longer capture would need more.</p>"
 }

@@ -38,6 +38,17 @@ fn form_on(page: Str, action: Str) -> Text? {
   "{numbers.join("&")}&mode={mode}"
 }
 
+// The buckets that the page warns about.
+fn warned_on(page: Str) -> List<Text> {
+  body = get(page).body
+  buckets: List<Text> = ["committed", "peak"]
+  buckets.filter(bucket => {
+    body.contains(
+      "The {bucket} rate is below its average load, so a longer capture would need more."
+    )
+  })
+}
+
 test "a saved trace's page has both forms, and they work as they are" {
   with_server(() => {
     trace = saved(trace_a)
@@ -58,13 +69,14 @@ test "the smallest bursts in color-blind mode" {
     trace = saved(trace_a)
     page = bursts_for(trace, 4_000_000, 8_000_000)
     expect rows_of(page) == [
-      "Bucket Rate (bit/s) Burst (bytes) Deciding packets",
-      "Committed 4,000,000 4,000 3 to 5",
-      "Peak 8,000,000 3,500 3 to 5",
+      "Bucket Rate (bit/s) Burst (bytes) Deciding packets Average load (bit/s)",
+      "Committed 4,000,000 4,000 3 to 5 2,800,000",
+      "Peak 8,000,000 3,500 3 to 5 2,800,000",
     ]
     expect get(page).contains("Smallest bursts for link.txt")
       and get(page).contains("In color-blind mode")
     expect get(trace).contains("hasn't been run yet")
+    expect warned_on(page).is_empty()
   })
 }
 
@@ -72,7 +84,8 @@ test "the smallest bursts in color-aware mode" {
   with_server(() => {
     trace = saved(trace_a)
     page = bursts_for(trace, 4_000_000, 8_000_000, "aware")
-    expect rows_of(page)[1..] == ["Committed 4,000,000 1,500 1 to 2", "Peak 8,000,000 2,500 3 to 4"]
+    expect rows_of(page)[1..]
+      == ["Committed 4,000,000 1,500 1 to 2 1,600,000", "Peak 8,000,000 2,500 3 to 4 2,200,000"]
     expect get(page).contains("In color-aware mode")
   })
 }
@@ -80,7 +93,9 @@ test "the smallest bursts in color-aware mode" {
 test "a bucket that never refills needs a burst for the whole trace" {
   with_server(() => {
     page = bursts_for(saved(trace_a), 0, 2_800_000)
-    expect rows_of(page)[1..] == ["Committed 0 8,000 1 to 7", "Peak 2,800,000 4,300 3 to 6"]
+    expect rows_of(page)[1..]
+      == ["Committed 0 8,000 1 to 7 2,800,000", "Peak 2,800,000 4,300 3 to 6 2,800,000"]
+    expect warned_on(page) == ["committed"]
   })
 }
 
@@ -89,7 +104,7 @@ test "the smallest rates, where the committed one is higher" {
     trace = saved(trace_a)
     page = rates_for(trace, 3_000, 4_000)
     expect rows_of(page)[1..]
-      == ["Committed 12,000,000 3,000 3 to 5", "Peak 4,000,000 4,000 3 to 5"]
+      == ["Committed 12,000,000 3,000 3 to 5 2,800,000", "Peak 4,000,000 4,000 3 to 5 2,800,000"]
     expect get(page).contains("Smallest rates for link.txt")
   })
 }
@@ -98,10 +113,12 @@ test "figures that aren't whole are rounded up" {
   with_server(() => {
     trace = saved("0 100\n3000 100")
     bursts = bursts_for(trace, 1_000_000, 100_000_000)
-    expect rows_of(bursts)[1..] == ["Committed 1,000,000 200 1 to 2", "Peak 100,000,000 163 1 to 2"]
+    expect rows_of(bursts)[1..]
+      == ["Committed 1,000,000 200 1 to 2 266,666,667", "Peak 100,000,000 163 1 to 2 266,666,667"]
     rates = rates_for(trace, 150, 100)
     expect rows_of(rates)[1..]
-      == ["Committed 133,333,334 150 1 to 2", "Peak 266,666,667 100 1 to 2"]
+      == ["Committed 133,333,334 150 1 to 2 266,666,667", "Peak 266,666,667 100 1 to 2 266,666,667"]
+    expect warned_on(bursts) == ["committed", "peak"] and warned_on(rates) == ["committed"]
   })
 }
 
@@ -110,7 +127,9 @@ test "no rate is enough for a burst that's smaller than a packet" {
     trace = saved(trace_a)
     page = rates_for(trace, 1_400, 8_000)
     expect get(page).status() == 200
-    expect rows_of(page)[1..] == ["Committed no rate is enough 1,400 3 to 3", "Peak 0 8,000 none"]
+    expect rows_of(page)[1..]
+      == ["Committed no rate is enough 1,400 3 to 3 2,800,000", "Peak 0 8,000 none 2,800,000"]
+    expect warned_on(page) == ["peak"]
   })
 }
 
@@ -119,9 +138,10 @@ test "no rate is enough if even the highest refills too slowly" {
     trace = saved("0 4294967295\n1 4294967295")
     page = rates_for(trace, 8_589_934_589, 4_294_967_295)
     expect rows_of(page)[1..] == [
-      "Committed 8,000,000,000 8,589,934,589 1 to 2",
-      "Peak no rate is enough 4,294,967,295 1 to 2",
+      "Committed 8,000,000,000 8,589,934,589 1 to 2 34,359,738,360,000,000,000",
+      "Peak no rate is enough 4,294,967,295 1 to 2 34,359,738,360,000,000,000",
     ]
+    expect warned_on(page) == ["committed"]
   })
 }
 
@@ -129,9 +149,11 @@ test "a trace in which no time passes" {
   with_server(() => {
     trace = saved("5 64 red\n5 64 red")
     bursts = bursts_for(trace, 1_000, 2_000, "aware")
-    expect rows_of(bursts)[1..] == ["Committed 1,000 1 none", "Peak 2,000 1 none"]
+    expect rows_of(bursts)[1..] == ["Committed 1,000 1 none none", "Peak 2,000 1 none none"]
     rates = rates_for(trace, 127, 128)
-    expect rows_of(rates)[1..] == ["Committed no rate is enough 127 1 to 2", "Peak 0 128 none"]
+    expect rows_of(rates)[1..]
+      == ["Committed no rate is enough 127 1 to 2 none", "Peak 0 128 none none"]
+    expect warned_on(bursts).is_empty() and warned_on(rates).is_empty()
   })
 }
 
@@ -139,7 +161,7 @@ test "deciding packets are numbered among all of the trace's, as on a run's page
   with_server(() => {
     trace = saved("# a comment\n" + "0 1 red\n".repeat(1_000) + "0 5\n\n0 5 yellow\n")
     expect rows_of(bursts_for(trace, 0, 0, "aware"))[1..]
-      == ["Committed 0 5 1,001 to 1,001", "Peak 0 10 1,001 to 1,002"]
+      == ["Committed 0 5 1,001 to 1,001 none", "Peak 0 10 1,001 to 1,002 none"]
   })
 }
 

@@ -29,22 +29,46 @@ pub data Answer { rate: BitsPerSecond?, burst: BurstBytes, deciding: Stretch? }
 // Each bucket has one of its settings given, and the other is to be found.
 pub type Given = rate(BitsPerSecond) | burst(BurstBytes)
 pub data Question { committed: Given, peak: Given, mode: Mode }
-pub data Answers { committed: Answer, peak: Answer, mode: Mode }
 
-pub fn solve(trace: Trace, question: Question) -> Answers uses nothing {
+// The load is in bits per second, and is none if no time passes in the trace.
+pub data Finding { answer: Answer, load: i128? }
+pub data Findings { committed: Finding, peak: Finding, mode: Mode }
+
+pub fn solve(trace: Trace, question: Question) -> Findings uses nothing {
   Question { committed, peak, mode } = question
-  Answers {
-    committed: smallest(trace, Demand { role: :committed, mode }, committed),
-    peak: smallest(trace, Demand { role: :peak, mode }, peak),
+  Findings {
+    committed: finding_for(trace, Demand { role: :committed, mode }, committed),
+    peak: finding_for(trace, Demand { role: :peak, mode }, peak),
     mode,
   }
 }
 
-fn smallest(trace: Trace, demand: Demand, given: Given) -> Answer {
-  match given {
+// Whether the bucket only gets by because the trace ends, so that a longer capture would need more.
+pub fn Finding.is_below_load(self) -> Bool {
+  @answer.rate is some(rate) and @load is some(load) and rate < load
+}
+
+fn finding_for(trace: Trace, demand: Demand, given: Given) -> Finding {
+  answer = match given {
     :rate(rate) => smallest_burst(trace, demand, rate)
     :burst(burst) => smallest_rate(trace, demand, burst)
   }
+
+  Finding { answer, load: average_load(trace, demand) }
+}
+
+// Packets at the last time are left out, so that an evenly paced stream shows its true rate.
+fn average_load(trace: Trace, demand: Demand) -> i128? {
+  start = (try trace.packets.first()).time
+  end = (try trace.packets.last()).time
+  if end <= start { return none }
+  bytes = trace.packets.sum(packet => if packet.time < end and demand.includes(packet) {
+    packet.size
+  } else {
+    0
+  })
+
+  in_parts(bytes).div_round(end - start, :ceiling) else never
 }
 
 fn smallest_burst(trace: Trace, demand: Demand, rate: BitsPerSecond) -> Answer {

@@ -59,6 +59,32 @@ test "if no rate is enough, the deciding packets are those at the highest" {
   expect answer.rate is none and answer.deciding == stretch(2, 3)
 }
 
+test "an evenly paced stream's load is its true rate" {
+  lines = List.filled_by(each(2, 3, 50), i => "{7 + i * 1_000_000} 125")
+  expect average_load(trace_of(lines.join("\n")), blind) == 1_000_000
+}
+
+test "a load spans the whole trace, and leaves out every packet at its last time" {
+  trace =
+    trace_of("0 1 red\n1000000000 10\n2000000000 100 yellow\n8000000000 1000\n8000000000 1 red")
+  expect average_load(trace, blind) == 111
+  expect average_load(trace, Demand { role: :peak, mode: :aware }) == 110
+  expect average_load(trace, Demand { role: :committed, mode: :aware }) == 10
+}
+
+test "a bucket that no packet needs has a load of 0, unless no time passes" {
+  aware = Demand { role: :peak, mode: :aware }
+  expect average_load(trace_of("5 64 red\n6 64 red"), aware) == 0
+  expect average_load(trace_of("5 64"), aware) is none
+}
+
+test "a rate is below its load only if it's less than the exact load" {
+  // The load is 266,666,666.67 bit/s.
+  trace = trace_of("0 100\n3000 100")
+  expect finding_for(trace, blind, :rate(266_666_666)).is_below_load()
+  expect not finding_for(trace, blind, :rate(266_666_667)).is_below_load()
+}
+
 // The ticket's words, on the bucket that runs use.
 fn shortage_in_a_bucket(
   trace: Trace,

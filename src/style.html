@@ -25,4 +25,5 @@
   .badge.yellow { background: #ffe89a; }
   .badge.red { background: #ffc9c4; }
   .problem { padding: 0.6rem 1rem; border-left: 4px solid #c62828; background: #fdecea; }
+  .warning { padding: 0.6rem 1rem; border-left: 4px solid #b77900; background: #fff6d6; }
 </style>
