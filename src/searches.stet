@@ -43,6 +43,7 @@ fn show(request: Request, id: Str, form: SettingsForm, search: Search) -> Respon
     <h2>In {findings.mode.title} mode</h2>
     {bucket_table(findings)}
     {warning("committed", findings.committed)}{warning("peak", findings.peak)}
+    {offered_run(id, findings)}
     """)
 }
 
@@ -53,8 +54,8 @@ fn bucket_table(findings: Findings) -> Html {
     <th>Average load (bit/s)</th></tr></thead>
     <tbody>{bucket_row("Committed", findings.committed)}{bucket_row("Peak", findings.peak)}</tbody>
     </table>
-    <p class="note">With one byte or one bit/s less, the first deciding packet finds the bucket full, and the
-    last finds it short.</p>
+    <p class="note">With one byte or one bit/s less, or at the highest rate if none is enough, the first
+    deciding packet finds the bucket full, and the last finds it short.</p>
     """
 }
 
@@ -73,4 +74,15 @@ fn numbers_of(stretch: Stretch) -> Text {
 fn warning(bucket: Str, finding: Finding) -> Html {
   if not finding.is_below_load() { return "" }
   "<p class='warning'>The {bucket} rate is below its average load, so a longer capture would need more.</p>"
+}
+
+fn offered_run(trace_id: Str, findings: Findings) -> Html {
+  settings = findings.offer() else return ""
+  raised: Html = if findings.peak.answer.rate == settings.peak_rate {
+    ""
+  } else {
+    "<p>The peak rate was raised to match the committed rate, since a run's can't be below it.</p>"
+  }
+
+  "<h2>Try these settings</h2>{raised}{settings_form.filled_with(settings).html(trace_id)}"
 }

@@ -1,6 +1,8 @@
 import tasks
 import server/scenarios { power_loss, start }
-import ./main { delete, get, rows_of, upload, with_server }
+import ./main { delete, get, post_run, rows_of, upload, with_server }
+import ./marker { Mode }
+import ./trace { Color }
 
 with scenarios
 
@@ -36,6 +38,16 @@ fn form_on(page: Str, action: Str) -> Text? {
   (before, after) = form.cut_text("' selected")
   mode = if after is none { "" } else { before.cut_last('\'').1 else "" }
   "{numbers.join("&")}&mode={mode}"
+}
+
+fn offer_on(page: Str, trace: Str) -> Text { form_on(page, "{trace}/runs") else panic("no offer") }
+
+const raised = "The peak rate was raised to match the committed rate"
+
+// Makes a run, and returns its packets' colors.
+fn colors_from(trace: Str, form: Str) -> Text {
+  run = post_run(trace, form).header("location")
+  get("{run}/marked.csv").body.lines()[1..].map(line => "{line.split(',').list()[4]}").join(" ")
 }
 
 // The buckets that the page warns about.
@@ -77,6 +89,17 @@ test "the smallest bursts in color-blind mode" {
       and get(page).contains("In color-blind mode")
     expect get(trace).contains("hasn't been run yet")
     expect warned_on(page).is_empty()
+
+    offer = offer_on(page, trace)
+    expect offer
+      == "committed_rate=4000000&committed_burst=4000&peak_rate=8000000&peak_burst=3500&mode=blind"
+    expect not get(page).contains(raised)
+    expect colors_from(trace, offer) == "green green green green green green green"
+    expect rows_of(trace)[1..] == ["Run 1 color-blind 4,000,000 4,000 8,000,000 3,500 7 0 0"]
+    expect colors_from(trace, offer.replace("burst=4000", "burst=3999"))
+      == "green green green green yellow green green"
+    expect colors_from(trace, offer.replace("burst=3500", "burst=3499"))
+      == "green green green green red green green"
   })
 }
 
@@ -87,6 +110,7 @@ test "the smallest bursts in color-aware mode" {
     expect rows_of(page)[1..]
       == ["Committed 4,000,000 1,500 1 to 2 1,600,000", "Peak 8,000,000 2,500 3 to 4 2,200,000"]
     expect get(page).contains("In color-aware mode")
+    expect colors_from(trace, offer_on(page, trace)) == "green green green yellow red green green"
   })
 }
 
@@ -106,6 +130,9 @@ test "the smallest rates, where the committed one is higher" {
     expect rows_of(page)[1..]
       == ["Committed 12,000,000 3,000 3 to 5 2,800,000", "Peak 4,000,000 4,000 3 to 5 2,800,000"]
     expect get(page).contains("Smallest rates for link.txt")
+    expect offer_on(page, trace)
+      == "committed_rate=12000000&committed_burst=3000&peak_rate=12000000&peak_burst=4000&mode=blind"
+    expect get(page).contains(raised) and not get(rates_for(trace, 3_000, 3_000)).contains(raised)
   })
 }
 
@@ -119,6 +146,9 @@ test "figures that aren't whole are rounded up" {
     expect rows_of(rates)[1..]
       == ["Committed 133,333,334 150 1 to 2 266,666,667", "Peak 266,666,667 100 1 to 2 266,666,667"]
     expect warned_on(bursts) == ["committed", "peak"] and warned_on(rates) == ["committed"]
+    expect offer_on(rates, trace)
+      == "committed_rate=133333334&committed_burst=150&peak_rate=266666667&peak_burst=100&mode=blind"
+    expect not get(rates).contains(raised)
   })
 }
 
@@ -130,6 +160,7 @@ test "no rate is enough for a burst that's smaller than a packet" {
     expect rows_of(page)[1..]
       == ["Committed no rate is enough 1,400 3 to 3 2,800,000", "Peak 0 8,000 none 2,800,000"]
     expect warned_on(page) == ["peak"]
+    expect form_on(page, "{trace}/runs") is none and not get(page).contains(raised)
   })
 }
 
@@ -142,6 +173,7 @@ test "no rate is enough if even the highest refills too slowly" {
       "Peak no rate is enough 4,294,967,295 1 to 2 34,359,738,360,000,000,000",
     ]
     expect warned_on(page) == ["committed"]
+    expect form_on(page, "{trace}/runs") is none and not get(page).contains(raised)
   })
 }
 
@@ -233,5 +265,33 @@ test "a search that races a delete gets its answer or 404, and later ones get 40
     }
 
     expect get(bursts_for(trace, 9, 8)).status() == 404
+  })
+}
+
+type Small = Int where 0 <= it <= 12
+type FewArrivals = List<(Small, Small, Color?)> where 1 <= it.size <= 12
+
+test "the offered run marks no packet down" (
+  arrivals: FewArrivals,
+  mode: Mode,
+  committed: Small,
+  peak: Small,
+) {
+  var lines = List<Text>(), colors = List<Text>(), time = 0, largest = 0
+  for (gap, extra_bytes, incoming) in arrivals {
+    time += (1 + gap) * 700_000_000
+    lines.push("{time} {1 + extra_bytes} {incoming?.name else ""}")
+    colors.push(if mode == :aware { incoming?.name else "green" } else { "green" })
+    largest = max(largest, 1 + extra_bytes)
+  }
+
+  with_server(() => {
+    trace = saved(lines.join("\n"))
+    for page in [
+      bursts_for(trace, committed, committed + peak, mode.name),
+      rates_for(trace, largest + committed, largest + peak, mode.name),
+    ] {
+      expect colors_from(trace, offer_on(page, trace)) == colors.join(" ")
+    }
   })
 }

@@ -1,6 +1,6 @@
 // Finds the smallest burst or rate at which a bucket has enough tokens for a trace.
 import ./bucket { BitsPerSecond, BurstBytes, parts_per_byte }
-import ./marker { Mode }
+import ./marker { Mode, Settings }
 import ./trace { Color, Packet, Trace }
 
 pub type Role = committed | peak
@@ -40,6 +40,20 @@ pub fn solve(trace: Trace, question: Question) -> Findings uses nothing {
     committed: finding_for(trace, Demand { role: :committed, mode }, committed),
     peak: finding_for(trace, Demand { role: :peak, mode }, peak),
     mode,
+  }
+}
+
+// The settings for a run that marks no packet down, if both buckets have answers. A run's peak rate
+// can't be below its committed rate, so it may be higher than the one found.
+pub fn Findings.offer(self) -> Settings? {
+  committed_rate = try @committed.answer.rate
+  peak_rate = try @peak.answer.rate
+  Settings {
+    committed_rate,
+    committed_burst: @committed.answer.burst,
+    peak_rate: max(peak_rate, committed_rate),
+    peak_burst: @peak.answer.burst,
+    mode: @mode,
   }
 }
 
