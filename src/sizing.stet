@@ -8,8 +8,9 @@ pub type Role = committed | peak
 // The packets that need the bucket in this role. Only they draw on it.
 pub data Demand { role: Role, mode: Mode }
 
-fn Demand.includes(self, packet: Packet) -> Bool {
-  needs(@mode, packet.incoming else :green, @role)
+// This multiplies because a branch on colors that have no pattern nearly doubles a search's time.
+fn Demand.bytes_of(self, packet: Packet) -> Int {
+  packet.size * Int(needs(@mode, packet.incoming else :green, @role))
 }
 
 table needs(mode: Mode, incoming: Color, role: Role) -> Bool {
@@ -76,20 +77,14 @@ fn average_load(trace: Trace, demand: Demand) -> i128? {
   start = (try trace.packets.first()).time
   end = (try trace.packets.last()).time
   if end <= start { return none }
-  bytes = trace.packets.sum(packet => if packet.time < end and demand.includes(packet) {
-    packet.size
-  } else {
-    0
-  })
-
+  bytes = trace.packets.sum(packet => if packet.time < end { demand.bytes_of(packet) } else { 0 })
   in_parts(bytes).div_round(end - start, :ceiling) else never
 }
 
 fn smallest_burst(trace: Trace, demand: Demand, rate: BitsPerSecond) -> Answer {
   var debt: i128 = 0, deepest: i128 = 0
   for at, packet in trace.packets {
-    debt = repay(debt, rate, trace, at)
-    if demand.includes(packet) { debt += in_parts(packet.size) }
+    debt = repay(debt, rate, trace, at) + in_parts(demand.bytes_of(packet))
     deepest = max(deepest, debt)
   }
 
@@ -130,9 +125,10 @@ fn first_shortage(
   var debt: i128 = 0, last_full: Size = 0
   for at, packet in trace.packets {
     debt = repay(debt, rate, trace, at)
-    if not demand.includes(packet) { continue }
+
+    // If this packet doesn't need the bucket, the next one that does will find it full too.
     if debt == 0 { last_full = at }
-    debt += in_parts(packet.size)
+    debt += in_parts(demand.bytes_of(packet))
     if debt > in_parts(burst) { return Stretch { first: last_full, last: at } }
   }
 

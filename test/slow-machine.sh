@@ -45,6 +45,8 @@ cmp reply largest.txt
 call 200 "$trace/runs/1"
 call 200 "$trace/runs/1/marked.csv"
 call 200 "$trace/compare?run=1&run=2&run=3&run=4&run=5&run=6&run=7&run=8"
+call 200 "$trace/smallest-bursts?$settings"
+call 200 "$trace/smallest-rates?$settings"
 
 # A full page of traces, and one of them with the most runs.
 echo "0 1" >small.txt
