@@ -4,7 +4,7 @@ import ./marker { Mark, Settings, Totals }
 import ./trace { Color, Packet, Trace }
 
 // Amounts here are in billionths of a bit, so a rate times a time is an amount.
-spec fn amount_of(bytes: Int) -> Int { bytes * 8 * 1_000_000_000 }
+pub spec fn amount_of(bytes: Int) -> Int { bytes * 8 * 1_000_000_000 }
 
 pub spec data Held { committed: Int, peak: Int }
 

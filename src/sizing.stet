@@ -1,5 +1,8 @@
 // Finds the smallest burst or rate at which a bucket has enough tokens for a trace.
 import ./bucket { BitsPerSecond, BurstBytes, parts_per_byte }
+import ./lone_bucket {
+  decides, finds_full, finds_short, is_enough, is_needed, is_smallest, left_by,
+}
 import ./marker { Mode, Settings }
 import ./trace { Color, Packet, Trace }
 
@@ -36,6 +39,20 @@ pub data Finding { answer: Answer, load: i128? }
 pub data Findings { committed: Finding, peak: Finding, mode: Mode }
 
 pub fn solve(trace: Trace, question: Question) -> Findings uses nothing {
+  claim result.mode == question.mode
+  claim is_smallest(
+    result.committed.answer,
+    trace.packets,
+    Demand { role: :committed, mode: question.mode },
+    question.committed,
+  )
+  claim is_smallest(
+    result.peak.answer,
+    trace.packets,
+    Demand { role: :peak, mode: question.mode },
+    question.peak,
+  )
+
   Question { committed, peak, mode } = question
   Findings {
     committed: finding_for(trace, Demand { role: :committed, mode }, committed),
@@ -82,18 +99,43 @@ fn average_load(trace: Trace, demand: Demand) -> i128? {
 }
 
 fn smallest_burst(trace: Trace, demand: Demand, rate: BitsPerSecond) -> Answer {
+  claim is_smallest(result, trace.packets, demand, :rate(rate))
+
   var debt: i128 = 0, deepest: i128 = 0
+  spec var deepest_at = -1
   for at, packet in trace.packets {
+    invariant debt == -left_by(trace.packets, demand, rate, 0, at - 1) and 0 <= debt <= deepest
+    invariant every i in 0..at { -left_by(trace.packets, demand, rate, 0, i) <= deepest }
+    invariant deepest == 0
+      or (0 <= deepest_at < at
+        and is_needed(demand, trace.packets[deepest_at])
+        and deepest == -left_by(trace.packets, demand, rate, 0, deepest_at))
+
     debt = repay(debt, rate, trace, at) + in_parts(demand.bytes_of(packet))
+    spec deepest_at = if debt > deepest { at } else { deepest_at }
     deepest = max(deepest, debt)
   }
 
   burst = max(Int(deepest.div_round(parts_per_byte, :ceiling) else never), 1)
+  prove every i in 0..trace.packets.size {
+    not finds_short(trace.packets, demand, rate, burst, i)
+  } by {
+    lone_bucket.burst_only_shifts(trace.packets, demand, rate, burst, i)
+  }
+
+  prove if burst > 1 {
+    finds_short(trace.packets, demand, rate, burst - 1, deepest_at)
+  } by {
+    lone_bucket.burst_only_shifts(trace.packets, demand, rate, burst - 1, deepest_at)
+  }
+
   deciding = if burst > 1 { first_shortage(trace, demand, rate, burst - 1) } else { none }
   Answer { rate, burst, deciding }
 }
 
 fn smallest_rate(trace: Trace, demand: Demand, burst: BurstBytes) -> Answer {
+  claim is_smallest(result, trace.packets, demand, :burst(burst))
+
   var too_low: BitsPerSecond = 0, enough: BitsPerSecond = Int.max_value()
   if first_shortage(trace, demand, enough, burst) is some(deciding) {
     return Answer { rate: none, burst, deciding }
@@ -104,6 +146,9 @@ fn smallest_rate(trace: Trace, demand: Demand, burst: BurstBytes) -> Answer {
   }
 
   while enough - too_low > 1 {
+    invariant too_low < enough and is_enough(trace.packets, demand, enough, burst)
+    invariant not is_enough(trace.packets, demand, too_low, burst)
+
     middle = too_low + (enough - too_low) / 2
     if first_shortage(trace, demand, middle, burst) is none {
       enough = middle
@@ -122,8 +167,18 @@ fn first_shortage(
   rate: BitsPerSecond,
   burst: BurstBytes,
 ) -> Stretch? {
+  claim (result is none) == is_enough(trace.packets, demand, rate, burst)
+  claim result is none or decides(result, trace.packets, demand, rate, burst)
+
   var debt: i128 = 0, last_full: Size = 0
   for at, packet in trace.packets {
+    invariant debt == in_parts(burst) - left_by(trace.packets, demand, rate, burst, at - 1)
+    invariant 0 <= debt <= in_parts(burst)
+    invariant every i in 0..at { not finds_short(trace.packets, demand, rate, burst, i) }
+    invariant debt == 0
+      or (last_full < at and finds_full(trace.packets, demand, rate, burst, last_full))
+    invariant every i in last_full + 1..at { not finds_full(trace.packets, demand, rate, burst, i) }
+
     debt = repay(debt, rate, trace, at)
 
     // If this packet doesn't need the bucket, the next one that does will find it full too.
