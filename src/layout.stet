@@ -46,10 +46,14 @@ pub fn number_cells(numbers: [Int]) -> List<Html> {
 // For a number that may be too large for an Int.
 pub fn with_commas(number: i128) -> Text {
   require number >= 0
-  claim terminates
 
-  if number < 1_000 { return "{number}" }
-  "{with_commas(number / 1_000)},{Int(number % 1_000).zero_pad(3)}"
+  var rest = number, groups = ""
+  while rest >= 1_000 {
+    groups = ",{Int(rest % 1_000).zero_pad(3)}{groups}"
+    rest /= 1_000
+  }
+
+  "{rest}{groups}"
 }
 
 test "a wide number is written like any other" (number: Size) {
