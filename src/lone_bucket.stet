@@ -108,3 +108,43 @@ pub proof fn burst_only_shifts(
 
   if index > 0 { burst_only_shifts(packets, demand, rate, burst, index - 1) }
 }
+
+// So if one less than an answer isn't enough, nothing smaller is.
+pub proof fn more_is_still_enough(
+  trace: Trace,
+  demand: Demand,
+  rate: Int,
+  burst: Int,
+  higher_rate: Int,
+  larger_burst: Int,
+) {
+  require rate <= higher_rate and burst <= larger_burst
+  claim if is_enough(trace.packets, demand, rate, burst) {
+    is_enough(trace.packets, demand, higher_rate, larger_burst)
+  }
+
+  prove every i in 0..trace.packets.size {
+    found_by(trace.packets, demand, rate, burst, i)
+      <= found_by(trace.packets, demand, higher_rate, larger_burst, i)
+  } by {
+    more_holds_more(trace, demand, rate, burst, higher_rate, larger_burst, i)
+  }
+}
+
+proof fn more_holds_more(
+  trace: Trace,
+  demand: Demand,
+  rate: Int,
+  burst: Int,
+  higher_rate: Int,
+  larger_burst: Int,
+  index: Int,
+) {
+  require rate <= higher_rate and burst <= larger_burst
+  claim found_by(trace.packets, demand, rate, burst, index)
+    <= found_by(trace.packets, demand, higher_rate, larger_burst, index)
+
+  if index > 0 {
+    more_holds_more(trace, demand, rate, burst, higher_rate, larger_burst, index - 1)
+  }
+}

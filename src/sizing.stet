@@ -64,6 +64,8 @@ pub fn solve(trace: Trace, question: Question) -> Findings uses nothing {
 // The settings for a run that marks no packet down, if both buckets have answers. A run's peak rate
 // can't be below its committed rate, so it may be higher than the one found.
 pub fn Findings.offer(self) -> Settings? {
+  claim (result is none) == (@committed.answer.rate is none or @peak.answer.rate is none)
+
   committed_rate = try @committed.answer.rate
   peak_rate = try @peak.answer.rate
   Settings {
