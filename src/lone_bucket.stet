@@ -95,6 +95,24 @@ pub spec fn is_smallest(answer: Answer, packets: [Packet], demand: Demand, given
   }
 }
 
+// Whether `load` is the lowest whole rate that earns, from the first packet's time to the last's,
+// what the packets before that last time draw.
+pub spec fn is_load(load: i128?, packets: [Packet], demand: Demand) -> Bool {
+  if packets.is_empty() { return load is none }
+  end = packets[packets.size - 1].time
+  elapsed = end - packets[0].time
+  bytes = packets.sum(packet => if packet.time < end and is_needed(demand, packet) {
+    packet.size
+  } else {
+    0
+  })
+
+  match load {
+    none => elapsed <= 0
+    some(rate) => (rate - 1) * elapsed < amount_of(bytes) <= rate * elapsed
+  }
+}
+
 // What a bucket lacks of being full doesn't depend on its burst.
 pub proof fn burst_only_shifts(
   packets: [Packet],

@@ -1,7 +1,7 @@
 // Finds the smallest burst or rate at which a bucket has enough tokens for a trace.
 import ./bucket { BitsPerSecond, BurstBytes, parts_per_byte }
 import ./lone_bucket {
-  decides, finds_full, finds_short, is_enough, is_needed, is_smallest, left_by,
+  decides, finds_full, finds_short, is_enough, is_load, is_needed, is_smallest, left_by,
 }
 import ./marker { Mode, Settings }
 import ./trace { Color, Packet, Trace }
@@ -39,19 +39,13 @@ pub data Finding { answer: Answer, load: i128? }
 pub data Findings { committed: Finding, peak: Finding, mode: Mode }
 
 pub fn solve(trace: Trace, question: Question) -> Findings uses nothing {
+  spec on_committed = Demand { role: :committed, mode: question.mode }
+  spec on_peak = Demand { role: :peak, mode: question.mode }
   claim result.mode == question.mode
-  claim is_smallest(
-    result.committed.answer,
-    trace.packets,
-    Demand { role: :committed, mode: question.mode },
-    question.committed,
-  )
-  claim is_smallest(
-    result.peak.answer,
-    trace.packets,
-    Demand { role: :peak, mode: question.mode },
-    question.peak,
-  )
+  claim is_smallest(result.committed.answer, trace.packets, on_committed, question.committed)
+  claim is_smallest(result.peak.answer, trace.packets, on_peak, question.peak)
+  claim is_load(result.committed.load, trace.packets, on_committed)
+  claim is_load(result.peak.load, trace.packets, on_peak)
 
   Question { committed, peak, mode } = question
   Findings {
@@ -93,6 +87,8 @@ fn finding_for(trace: Trace, demand: Demand, given: Given) -> Finding {
 
 // Packets at the last time are left out, so that an evenly paced stream shows its true rate.
 fn average_load(trace: Trace, demand: Demand) -> i128? {
+  claim is_load(result, trace.packets, demand)
+
   start = (try trace.packets.first()).time
   end = (try trace.packets.last()).time
   if end <= start { return none }
