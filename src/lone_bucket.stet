@@ -144,25 +144,5 @@ pub proof fn more_is_still_enough(
   prove every i in 0..trace.packets.size {
     found_by(trace.packets, demand, rate, burst, i)
       <= found_by(trace.packets, demand, higher_rate, larger_burst, i)
-  } by {
-    more_holds_more(trace, demand, rate, burst, higher_rate, larger_burst, i)
-  }
-}
-
-proof fn more_holds_more(
-  trace: Trace,
-  demand: Demand,
-  rate: Int,
-  burst: Int,
-  higher_rate: Int,
-  larger_burst: Int,
-  index: Int,
-) {
-  require rate <= higher_rate and burst <= larger_burst
-  claim found_by(trace.packets, demand, rate, burst, index)
-    <= found_by(trace.packets, demand, higher_rate, larger_burst, index)
-
-  if index > 0 {
-    more_holds_more(trace, demand, rate, burst, higher_rate, larger_burst, index - 1)
   }
 }

@@ -1,8 +1,8 @@
 // Ties the searches' answers, which are each about a bucket by itself, to what a real run marks.
 import ./ideal
-import ./lone_bucket { found_by, is_enough, is_needed }
+import ./lone_bucket { found_by, is_enough }
 import ./marker { Mark, Mode, Settings }
-import ./sizing { Demand, Question, Role }
+import ./sizing { Demand, Question }
 import ./trace { Color, Packet, Trace }
 
 // The color that a packet has if it isn't marked down.

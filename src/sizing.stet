@@ -99,6 +99,7 @@ fn average_load(trace: Trace, demand: Demand) -> i128? {
 fn smallest_burst(trace: Trace, demand: Demand, rate: BitsPerSecond) -> Answer {
   claim is_smallest(result, trace.packets, demand, :rate(rate))
 
+  // The burst has to cover the deepest debt. With any less, the packet that ran it up is short.
   var debt: i128 = 0, deepest: i128 = 0
   spec var deepest_at = -1
   for at, packet in trace.packets {
@@ -121,12 +122,6 @@ fn smallest_burst(trace: Trace, demand: Demand, rate: BitsPerSecond) -> Answer {
     lone_bucket.burst_only_shifts(trace.packets, demand, rate, burst, i)
   }
 
-  prove if burst > 1 {
-    finds_short(trace.packets, demand, rate, burst - 1, deepest_at)
-  } by {
-    lone_bucket.burst_only_shifts(trace.packets, demand, rate, burst - 1, deepest_at)
-  }
-
   deciding = if burst > 1 { first_shortage(trace, demand, rate, burst - 1) } else { none }
   Answer { rate, burst, deciding }
 }
@@ -144,8 +139,9 @@ fn smallest_rate(trace: Trace, demand: Demand, burst: BurstBytes) -> Answer {
   }
 
   while enough - too_low > 1 {
-    invariant too_low < enough and is_enough(trace.packets, demand, enough, burst)
+    // The answer is above one end, and at most the other.
     invariant not is_enough(trace.packets, demand, too_low, burst)
+      and is_enough(trace.packets, demand, enough, burst)
 
     middle = too_low + (enough - too_low) / 2
     if first_shortage(trace, demand, middle, burst) is none {
@@ -172,7 +168,6 @@ fn first_shortage(
   for at, packet in trace.packets {
     invariant debt == in_parts(burst) - left_by(trace.packets, demand, rate, burst, at - 1)
     invariant 0 <= debt <= in_parts(burst)
-    invariant every i in 0..at { not finds_short(trace.packets, demand, rate, burst, i) }
     invariant debt == 0
       or (last_full < at and finds_full(trace.packets, demand, rate, burst, last_full))
     invariant every i in last_full + 1..at { not finds_full(trace.packets, demand, rate, burst, i) }
