@@ -3,7 +3,8 @@
 A web service for choosing rate-limit settings before they go on a router. Upload a packet trace, and
 run it through a two-rate three-color marker (RFC 2698), color-blind or color-aware. A run's page has
 its totals, its bucket levels over time and each packet's color. You can compare a trace's runs side by
-side, and download a marked trace as CSV.
+side, and download a marked trace as CSV. A trace's page also finds the smallest bursts for rates that you
+give, or the smallest rates for given bursts, and offers a run with them.
 
 ## Running it
 
@@ -22,6 +23,8 @@ The pages' forms work from a shell too:
     curl "$trace/runs" -d committed_rate=4000000 -d committed_burst=3000 \
       -d peak_rate=8000000 -d peak_burst=6000 -d mode=aware
     curl "$trace/runs/1/marked.csv"
+    curl "$trace/smallest-bursts?committed_rate=4000000&peak_rate=8000000&mode=blind"
+    curl "$trace/smallest-rates?committed_burst=3000&peak_burst=6000&mode=aware"
 
 Rates are in bits per second, and bursts and tokens are in bytes. The mode is `blind` or `aware`.
 
@@ -47,6 +50,17 @@ For any packets and any settings:
 - In any stretch of a trace, the green bytes are at most the committed burst plus what the committed rate
   earns in that time. The same holds for the green and yellow bytes together, with the peak settings.
 
+For any search that returns:
+- Each bucket is never short at the burst or rate that's found, and with any less, some packet finds it
+  short. "No rate is enough" means that even the highest isn't.
+- The deciding packets and the average loads are the ones that NOTES.md defines (src/lone_bucket.stet).
+- Settings are offered just when both buckets have answers, and a run with them marks no packet down.
+- A run that has less than a bucket needs marks some packet down, whatever its other bucket has.
+- A run whose peak bucket has what it needs makes no new red packet, whatever its committed settings.
+
+It's only tested that a search returns, that the offered settings are no higher than they have to be,
+and which buckets get a warning.
+
 From a file to a saved run:
 - If a file is accepted, each line that has more than blanks and a comment becomes one packet, in the
   file's order. Reading a line's fields, and refusing lines that end with just a CR, are only tested.
@@ -65,7 +79,7 @@ that was named.
 ## What's tested, or checked as it runs
 
 These are only tested:
-- Reading the form of settings, and all that the pages, charts and CSV show. The pages are tested as text,
+- Reading the forms of settings, and all that the pages, charts and CSV show. The pages are tested as text,
   and not in a browser.
 - The limits: a trace's size, 1,000 runs, four requests at once, and 1 GiB of files, which test/quota.sh
   fills on the built server. That script is skipped if the disk has less than 3 GB free. The limit of
@@ -73,8 +87,9 @@ These are only tested:
 - Recovery from crashes and a full disk.
 
 test/largest.sh runs the largest trace through the built server, and checks its totals and every row of
-its CSV against a separate marker. test/slow-machine.sh gives each route its largest job on a server that
-valgrind slows down, and is skipped if there's no valgrind.
+its CSV against a separate marker. test/largest-searches.sh searches a trace of 1,000,000 packets, four
+requests at once, and allows each 5 s. test/slow-machine.sh gives each route its largest job on a server
+that valgrind slows down, and is skipped if there's no valgrind.
 
 Each time that a stored trace is read, it's checked that its packets are in order and that none is
 missing. A run's counts are checked against the trace's number of packets when the run is saved. A request
