@@ -1,7 +1,9 @@
 # Notes
 
 ## Open questions
-None.
+- Should a start that's above its bucket's burst be refused? The ticket allows any start of 0 or more, but
+  then rules 1 and 10 can't both hold. For now it gets 400. The alternative is to lower it to the burst and
+  show that, which would save a run with a setting that nobody typed.
 
 ## What must always hold
 1. A bucket never holds less than zero tokens, or more than its burst size.
@@ -18,10 +20,19 @@ None.
    and each keeps its color in color-aware mode.
 9. No burst or rate that a search finds is larger than it has to be. With one byte or one bit/s less,
    where that's allowed, some packet finds that bucket short.
+10. The first packet finds in each bucket the start that the run shows.
+11. A run with no starts, which includes every run that was saved before there were any, keeps the colors,
+    tokens and totals that full buckets give it.
 
 ## Other rules
-- The marker is RFC 2698's, and not RFC 4115's. So both buckets start full, a green packet draws on both,
-  and the peak rate can't be below the committed rate.
+- The marker is RFC 2698's, and not RFC 4115's. So a green packet draws on both buckets, and the peak rate
+  can't be below the committed rate.
+- A bucket's *start* is the whole bytes that it holds when the trace's first packet arrives, with no
+  fraction carried. It's from 0 to that bucket's burst, whatever the other bucket's start is. One that's
+  left out, empty or just spaces means full.
+- Any other start gets 400, with a message that names it and the form as it was filled in. No run is saved.
+- The list of runs and a comparison show each start, or "full" if none was given. A start that equals its
+  burst is shown as a number. The form on a run's page holds its starts, and on a trace's page they're blank.
 - A fraction of a byte is carried to the next refill, since dropping it would starve a bucket when packets
   are close together. A full bucket carries nothing.
 - In color-aware mode, a packet that came with no color is green.
@@ -54,6 +65,7 @@ None.
   did.
 
 ### Searches for the smallest bursts or rates
+- A search starts with full buckets, and the run that it offers has both starts blank.
 - In color-blind mode, every packet *needs* both buckets. In color-aware mode, one that arrived yellow
   needs only the peak bucket, and a red one needs neither.
 - Each bucket gets its own answer: the smallest whole burst or rate at which it's never short of tokens,
