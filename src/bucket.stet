@@ -2,6 +2,7 @@
 
 pub type BitsPerSecond = Int where it >= 0
 pub type BurstBytes = Int where it >= 1
+pub type StartBytes = Int where it >= 0
 pub type Nanoseconds = Int where it >= 0
 
 // A rate of one bit a second earns one part each nanosecond.
@@ -21,8 +22,11 @@ pub type Bucket {
 // All that the bucket holds, in parts.
 pub spec fn Bucket.credit(self) -> Int { @tokens * parts_per_byte + @carry }
 
-pub fn Bucket.full(rate: BitsPerSecond, burst: BurstBytes) -> Bucket {
-  Bucket { rate, burst, tokens: burst, carry: 0 }
+// A bucket that's given no start is full.
+pub fn Bucket.new(rate: BitsPerSecond, burst: BurstBytes, start: StartBytes? = none) -> Bucket {
+  proved require (start else burst) <= burst
+
+  Bucket { rate, burst, tokens: start else burst, carry: 0 }
 }
 
 pub fn Bucket.refill(edit self, elapsed: Nanoseconds) {

@@ -1,5 +1,5 @@
 fn emptied(rate: BitsPerSecond, burst: BurstBytes) -> Bucket {
-  var bucket = Bucket.full(rate, burst)
+  var bucket = Bucket(rate, burst)
   bucket.spend(burst)
   bucket
 }

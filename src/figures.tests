@@ -163,9 +163,20 @@ test "the close-up of a page's packets is their own chart" {
 type FewPackets = List<Packet> where 1 <= it.size <= 12
 
 fn form_for(settings: Settings) -> Text {
-  Settings { committed_rate, committed_burst, peak_rate, peak_burst, mode } = settings
+  Settings {
+    committed_rate,
+    committed_burst,
+    peak_rate,
+    peak_burst,
+    mode,
+    committed_start,
+    peak_start,
+  } = settings
+
+  starts = [committed_start, peak_start].map(start => start.map(bytes => "{bytes}") else "")
   rates = "committed_rate={committed_rate}&peak_rate={peak_rate}"
   "{rates}&committed_burst={committed_burst}&peak_burst={peak_burst}&mode={mode.name}"
+    + "&committed_start={starts[0]}&peak_start={starts[1]}"
 }
 
 // The marker is proved, so it says what's right. This tests all that comes before and after it.

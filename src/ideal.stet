@@ -34,7 +34,17 @@ pub spec fn found_by(packets: [Packet], settings: Settings, index: Int) -> Held 
     peak: amount_of(settings.peak_burst),
   }
 
-  if index <= 0 or index >= packets.size { return full }
+  if index <= 0 or index >= packets.size {
+    return Held {
+      committed: if settings.committed_start is some(bytes) {
+        amount_of(bytes)
+      } else {
+        full.committed
+      },
+      peak: if settings.peak_start is some(bytes) { amount_of(bytes) } else { full.peak },
+    }
+  }
+
   left = after_paying(found_by(packets, settings, index - 1), packets[index - 1], settings)
   elapsed = packets[index].time - packets[index - 1].time
   Held {

@@ -1,5 +1,5 @@
 // The two-rate three-color marker of RFC 2698.
-import ./bucket { BitsPerSecond, Bucket, BurstBytes, Nanoseconds }
+import ./bucket { BitsPerSecond, Bucket, BurstBytes, Nanoseconds, StartBytes }
 import ./ideal
 import ./trace { Color, Packet, Trace }
 
@@ -8,13 +8,19 @@ pub table Mode | title: Str {
   aware        | "color-aware"
 }
 
+// A start is the tokens that a bucket holds when the first packet arrives. With none, it's full.
 pub data Settings {
   committed_rate: BitsPerSecond,
   committed_burst: BurstBytes,
   peak_rate: BitsPerSecond,
   peak_burst: BurstBytes,
   mode: Mode,
-} where committed_rate <= peak_rate
+  committed_start: StartBytes? = none,
+  peak_start: StartBytes? = none,
+}
+  where committed_rate <= peak_rate
+    and (committed_start else committed_burst) <= committed_burst
+    and (peak_start else peak_burst) <= peak_burst
 
 // The tokens in each bucket.
 pub data Levels { committed: Int, peak: Int }
@@ -30,7 +36,7 @@ spec fn is_promotion(incoming: Color?, marked: Color) -> Bool {
   (incoming == :yellow and marked == :green) or (incoming == :red and marked != :red)
 }
 
-// Returns a mark for each packet. Both buckets are full when the first one arrives.
+// Returns a mark for each packet.
 pub fn mark(trace: Trace, settings: Settings) -> List<Mark> uses nothing {
   claim never panics
   claim result.size == trace.packets.size
@@ -39,10 +45,16 @@ pub fn mark(trace: Trace, settings: Settings) -> List<Mark> uses nothing {
     every i in 0..result.size { not is_promotion(trace.packets[i].incoming, result[i].color) }
   }
 
+  claim if result.first() is some(first) {
+    first.found.committed == (settings.committed_start else settings.committed_burst)
+      and first.found.peak == (settings.peak_start else settings.peak_burst)
+  }
+
   claim every i in 0..result.size { ideal.agrees(result[i], trace.packets, settings, i) }
 
-  var committed = Bucket.full(settings.committed_rate, settings.committed_burst)
-  var peak = Bucket.full(settings.peak_rate, settings.peak_burst)
+  var committed =
+    Bucket(settings.committed_rate, settings.committed_burst, settings.committed_start)
+  var peak = Bucket(settings.peak_rate, settings.peak_burst, settings.peak_start)
   var marks = List<Mark>()
   marks.reserve(trace.packets.size)
   for at, packet in trace.packets {

@@ -59,10 +59,27 @@ test "the longest gap and an empty trace are marked like any other" {
   expect colors([], slow_link(:blind)).is_empty()
 }
 
+test "the first packet finds each bucket's own start, however late it arrives" {
+  (committed_start, peak_start) =
+    (each(none, some(0), some(99), some(100)), each(none, some(0), some(7), some(200)))
+  settings = Settings { ..slow_link(each(Mode.all)), committed_start, peak_start }
+  marks = mark(trace_of([Packet { time: each(0, Int.max_value()), size: 1 }]), settings)
+  expect marks[0].found == Levels { committed: committed_start else 100, peak: peak_start else 200 }
+}
+
+test "a bucket that starts empty carries no fraction, and still fills to its burst" {
+  settings = Settings { ..slow_link(:blind), committed_start: 0, peak_start: 0 }
+  packets = [1, ms, ms + 1, 1_000 * ms].map(time => Packet { time, size: 1_000 })
+  expect mark(trace_of(packets), settings).map(each => (each.found.committed, each.found.peak))
+    == [(0, 0), (0, 1), (1, 2), (100, 200)]
+}
+
 // The RFC's words, a nanosecond at a time. A gigabit a second is a bit each nanosecond, so these
 // buckets count bits.
 fn colors_by_ticking(packets: [Packet], settings: Settings) -> List<Color> {
-  var committed = settings.committed_burst * 8, peak = settings.peak_burst * 8, now = 0
+  var committed = (settings.committed_start else settings.committed_burst) * 8
+  var peak = (settings.peak_start else settings.peak_burst) * 8
+  var now = packets.first()?.time else 0
   var marked = List<Color>()
   for packet in packets {
     while now < packet.time {
@@ -91,15 +108,25 @@ fn colors_by_ticking(packets: [Packet], settings: Settings) -> List<Color> {
 
 // Small numbers keep the buckets near the sizes of the packets.
 type Small = Int where 0 <= it <= 12
-data Link { committed_gigabits: Small, extra_gigabits: Small, bursts: (Small, Small), mode: Mode }
+
+data Link {
+  committed_gigabits: Small,
+  extra_gigabits: Small,
+  bursts: (Small, Small),
+  starts: (Size?, Size?),
+  mode: Mode,
+}
 
 test "matches a marker that ticks" (arrivals: List<(Small, Small, Color?)>, link: Link) {
+  (committed_burst, peak_burst) = (1 + link.bursts.0 * 2, 1 + link.bursts.1 * 3)
   settings = Settings {
     committed_rate: link.committed_gigabits * 1_000_000_000,
-    committed_burst: 1 + link.bursts.0 * 2,
+    committed_burst,
     peak_rate: (link.committed_gigabits + link.extra_gigabits) * 1_000_000_000,
-    peak_burst: 1 + link.bursts.1 * 3,
+    peak_burst,
     mode: link.mode,
+    committed_start: link.starts.0.map(bytes => bytes % (committed_burst + 1)),
+    peak_start: link.starts.1.map(bytes => bytes % (peak_burst + 1)),
   }
 
   var packets = List<Packet>(), time = 0

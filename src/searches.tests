@@ -6,7 +6,7 @@ import ./trace { Color }
 
 with scenarios
 
-const trace_a = """
+pub const trace_a = """
   0        1000
   1000000  1000
   10000000 1500
@@ -17,7 +17,7 @@ const trace_a = """
   """
 
 // Returns the trace's path.
-fn saved(contents: Str) -> Text { upload("link.txt", contents).header("location") }
+pub fn saved(contents: Str) -> Text { upload("link.txt", contents).header("location") }
 
 fn bursts_for(trace: Str, committed_rate: Int, peak_rate: Int, mode: Str = "blind") -> Text {
   "{trace}/smallest-bursts?committed_rate={committed_rate}&peak_rate={peak_rate}&mode={mode}"
@@ -29,9 +29,9 @@ fn rates_for(trace: Str, committed_burst: Int, peak_burst: Int, mode: Str = "bli
 
 // Returns what a browser would send from the page's form for `action`, or none if there's no such
 // form.
-fn form_on(page: Str, action: Str) -> Text? {
+pub fn form_on(page: Str, action: Str) -> Text? {
   form = (try get(page).body.cut_text("action=\"{action}\">").1).cut_text("</form>").0
-  numbers = form.split_text(`<input type="number" name="`).list()[1..].map(input => {
+  numbers = form.cut_text("<select").0.split_text(` name="`).list()[1..].map(input => {
     "{input.cut('"').0}={(input.cut_text(`value="`).1 else "").cut('"').0}"
   })
 
@@ -45,7 +45,7 @@ fn offer_on(page: Str, trace: Str) -> Text { form_on(page, "{trace}/runs") else 
 const raised = "The peak rate was raised to match the committed rate"
 
 // Makes a run, and returns its packets' colors.
-fn colors_from(trace: Str, form: Str) -> Text {
+pub fn colors_from(trace: Str, form: Str) -> Text {
   run = post_run(trace, form).header("location")
   get("{run}/marked.csv").body.lines()[1..].map(line => "{line.split(',').list()[4]}").join(" ")
 }
@@ -92,7 +92,7 @@ test "the smallest bursts in color-blind mode" {
 
     offer = offer_on(page, trace)
     expect offer
-      == "committed_rate=4000000&committed_burst=4000&peak_rate=8000000&peak_burst=3500&mode=blind"
+      == "committed_rate=4000000&committed_burst=4000&peak_rate=8000000&peak_burst=3500&committed_start=&peak_start=&mode=blind"
     expect not get(page).contains(raised)
     expect colors_from(trace, offer) == "green green green green green green green"
     expect rows_of(trace)[1..] == ["Run 1 color-blind 4,000,000 4,000 8,000,000 3,500 7 0 0"]
@@ -131,7 +131,7 @@ test "the smallest rates, where the committed one is higher" {
       == ["Committed 12,000,000 3,000 3 to 5 2,800,000", "Peak 4,000,000 4,000 3 to 5 2,800,000"]
     expect get(page).contains("Smallest rates for link.txt")
     expect offer_on(page, trace)
-      == "committed_rate=12000000&committed_burst=3000&peak_rate=12000000&peak_burst=4000&mode=blind"
+      == "committed_rate=12000000&committed_burst=3000&peak_rate=12000000&peak_burst=4000&committed_start=&peak_start=&mode=blind"
     expect get(page).contains(raised) and not get(rates_for(trace, 3_000, 3_000)).contains(raised)
   })
 }
@@ -147,7 +147,7 @@ test "figures that aren't whole are rounded up" {
       == ["Committed 133,333,334 150 1 to 2 266,666,667", "Peak 266,666,667 100 1 to 2 266,666,667"]
     expect warned_on(bursts) == ["committed", "peak"] and warned_on(rates) == ["committed"]
     expect offer_on(rates, trace)
-      == "committed_rate=133333334&committed_burst=150&peak_rate=266666667&peak_burst=100&mode=blind"
+      == "committed_rate=133333334&committed_burst=150&peak_rate=266666667&peak_burst=100&committed_start=&peak_start=&mode=blind"
     expect not get(rates).contains(raised)
   })
 }

@@ -1,7 +1,7 @@
 // The forms in which an engineer chooses a run's settings, or gives some and searches for the rest.
 import markup
 import server/http
-import ./bucket { BitsPerSecond, BurstBytes }
+import ./bucket { BitsPerSecond, BurstBytes, StartBytes }
 import ./marker { Mode, Settings }
 import ./sizing { Question }
 
@@ -12,6 +12,8 @@ pub data SettingsForm is http.Form {
   peak_rate: Text = "",
   peak_burst: Text = "",
   mode: Text = "",
+  committed_start: Text = "",
+  peak_start: Text = "",
 }
 
 // What a search finds. Its form has the other settings.
@@ -36,6 +38,8 @@ pub fn filled_with(settings: Settings) -> SettingsForm {
     peak_rate: "{settings.peak_rate}",
     peak_burst: "{settings.peak_burst}",
     mode: settings.mode.name,
+    committed_start: settings.committed_start.map(bytes => "{bytes}") else "",
+    peak_start: settings.peak_start.map(bytes => "{bytes}") else "",
   }
 }
 
@@ -46,7 +50,17 @@ pub fn SettingsForm.settings(self) -> Settings {
   peak_burst = parse_burst("peak", @peak_burst)
   mode = parse_mode(@mode)
   check_order(committed_rate, peak_rate)
-  Settings { committed_rate, committed_burst, peak_rate, peak_burst, mode }
+  committed_start = parse_start("committed", @committed_start, committed_burst)
+  peak_start = parse_start("peak", @peak_start, peak_burst)
+  Settings {
+    committed_rate,
+    committed_burst,
+    peak_rate,
+    peak_burst,
+    mode,
+    committed_start,
+    peak_start,
+  }
 }
 
 pub fn SettingsForm.question(self, search: Search) -> Question {
@@ -92,6 +106,17 @@ fn parse_burst(bucket: Str, text: Str) -> BurstBytes {
   }
 }
 
+// A bucket can't hold more than its burst, so it can't start with more.
+fn parse_start(bucket: Str, text: Str, burst: BurstBytes) -> StartBytes? {
+  claim if succeeds { (result else burst) <= burst }
+
+  if text.trim().is_empty() { return none }
+  if text.trim().to_int() is some(number) and 0 <= number <= burst { return number }
+  fail Mistake {
+    message: "The {bucket} start must be a whole number of bytes, from 0 to its burst of {burst}, or blank for a full bucket.",
+  }
+}
+
 pub fn SettingsForm.html(self, trace_id: Str) -> Html {
   """
     <form class="panel" method="post" action="/traces/{trace_id}/runs">
@@ -99,6 +124,8 @@ pub fn SettingsForm.html(self, trace_id: Str) -> Html {
     {burst_field("Committed", @committed_burst)}
     {rate_field("Peak", @peak_rate)}
     {burst_field("Peak", @peak_burst)}
+    {start_field("Committed", @committed_start)}
+    {start_field("Peak", @peak_start)}
     {mode_field(@mode)}
     <button>Run</button>
     </form>
@@ -131,6 +158,15 @@ fn burst_field(bucket: Str, value: Str) -> Html {
   """
     <label>{bucket} burst (bytes)
     <input type="number" name="{bucket.lower_ascii()}_burst" min="1" value="{value}" required></label>
+    """
+}
+
+// It's a text field, since a browser empties a number field whose value isn't a number. A mistake
+// would then come back as a blank, which means full.
+fn start_field(bucket: Str, value: Str) -> Html {
+  """
+    <label>{bucket} start (bytes)
+    <input type="text" name="{bucket.lower_ascii()}_start" inputmode="numeric" value="{value}" placeholder="full"></label>
     """
 }
 

@@ -25,8 +25,26 @@ expect mistake_in(SettingsForm { ..suggested(), peak_rate: "10000000" }) == ""
 expect mistake_in(SettingsForm { ..suggested(), peak_rate: "9999999" })
   == "The peak rate can't be below the committed rate."
 
+test "a start is blank, or from 0 to its own bucket's burst" {
+  (text, start) = each(("", none), (" ", none), ("0", some(0)), (" 15000 ", some(15_000)))
+  settings = SettingsForm { ..suggested(), committed_start: text, peak_start: "30000" }.settings()
+  expect settings.committed_start == start and settings.peak_start == 30_000
+  expect SettingsForm { ..suggested(), peak_start: text }.settings().peak_start == start
+}
+
+test "any other start is named" {
+  bad = each("-1", "1.5", "half", "full", "1,000", "1e3", "30001", "9223372036854775808")
+  form = suggested()
+  expect mistake_in(SettingsForm { ..form, committed_start: bad })
+    .starts_with("The committed start")
+  expect mistake_in(SettingsForm { ..form, peak_start: bad }).starts_with("The peak start")
+}
+
+expect mistake_in(SettingsForm { ..suggested(), committed_start: "15001" })
+  == "The committed start must be a whole number of bytes, from 0 to its burst of 15000, or blank for a full bucket."
+
 test "a search reads its own settings, and ignores the others" (settings: Settings) {
-  Settings { committed_rate, committed_burst, peak_rate, peak_burst, mode } = settings
+  Settings { committed_rate, committed_burst, peak_rate, peak_burst, mode, .. } = settings
   form = filled_with(settings)
   expect SettingsForm { ..form, committed_burst: "", peak_burst: "0" }.question(:bursts)
     == Question { committed: :rate(committed_rate), peak: :rate(peak_rate), mode }

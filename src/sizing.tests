@@ -92,7 +92,7 @@ fn shortage_in_a_bucket(
   rate: BitsPerSecond,
   burst: BurstBytes,
 ) -> Stretch? {
-  var bucket = Bucket.full(rate, burst), now = 0, found_full = List<Size>()
+  var bucket = Bucket(rate, burst), now = 0, found_full = List<Size>()
   for at, packet in trace.packets {
     if demand.mode == :aware {
       if packet.incoming == :red { continue }

@@ -14,7 +14,7 @@
   button { padding: 0.25rem 1rem; cursor: pointer; }
   .panel { display: flex; flex-wrap: wrap; gap: 1rem; align-items: end; padding: 1rem; background: #f3f5f8; }
   .panel label { display: grid; }
-  input[type=number] { width: 10.5rem; }
+  input[type=number], input[inputmode=numeric] { width: 10.5rem; }
   nav { display: flex; flex-wrap: wrap; gap: 1.2rem; align-items: baseline; margin: 1rem 0; }
   .chart { display: block; width: 100%; }
   .differs { background: #eef3fd; font-weight: 600; }
