@@ -83,6 +83,12 @@ fn summary_rows(sides: [Side]) -> List<Html> {
     ),
     summary_row("Peak rate (bit/s)", sides, run => run.settings.peak_rate.with_commas()),
     summary_row("Peak burst (bytes)", sides, run => run.settings.peak_burst.with_commas()),
+    summary_row(
+      "Committed start (bytes)",
+      sides,
+      run => layout.start_text(run.settings.committed_start),
+    ),
+    summary_row("Peak start (bytes)", sides, run => layout.start_text(run.settings.peak_start)),
   ]
 
   for color in Color.all {

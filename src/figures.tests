@@ -47,6 +47,8 @@ test "a comparison has each run's own settings, totals and colors" {
       "Committed burst (bytes) 90 65 300",
       "Peak rate (bit/s) 24,000 80,000 4,800",
       "Peak burst (bytes) 180 250 55",
+      "Committed start (bytes) full full full",
+      "Peak start (bytes) full full full",
       "green packets 5 (62.5%) 2 (25.0%) 4 (50.0%)",
       "yellow packets 2 (25.0%) 5 (62.5%) 0 (0.0%)",
       "red packets 1 (12.5%) 1 (12.5%) 4 (50.0%)",
@@ -113,11 +115,11 @@ test "a run's page and the list of runs agree with the comparison" {
   with_server(() => {
     trace = with_four_runs()
     expect rows_of(trace) == [
-      "Run Mode Committed rate (bit/s) Committed burst (bytes) Peak rate (bit/s) Peak burst (bytes) Green Yellow Red",
-      "Run 4 color-blind 4,000 300 4,800 55 4 0 4",
-      "Run 3 color-aware 0 65 80,000 250 2 5 1",
-      "Run 2 color-aware 1 2 3 4 1 0 7",
-      "Run 1 color-blind 8,000 90 24,000 180 5 2 1",
+      "Run Mode Committed rate (bit/s) Committed burst (bytes) Peak rate (bit/s) Peak burst (bytes) Committed start (bytes) Peak start (bytes) Green Yellow Red",
+      "Run 4 color-blind 4,000 300 4,800 55 full full 4 0 4",
+      "Run 3 color-aware 0 65 80,000 250 full full 2 5 1",
+      "Run 2 color-aware 1 2 3 4 full full 1 0 7",
+      "Run 1 color-blind 8,000 90 24,000 180 full full 5 2 1",
     ]
     expect rows_of("{trace}/runs/3")[..8] == [
       "Color Packets Bytes",
@@ -208,7 +210,9 @@ test "every page shows the marks of what was sent" (
       }
 
       counts = Color.all.map(color => "{marks[side].count(each => each.color == color)}")
-      expect plain_rows(trace)[2 - side].ends_with(",{counts.join(",")}")
+      Settings { committed_start, peak_start, .. } = [first, second][side]
+      starts = [committed_start, peak_start].map(start => start.map(bytes => "{bytes}") else "full")
+      expect plain_rows(trace)[2 - side].ends_with(",{(starts + counts).join(",")}")
     }
   })
 }

@@ -104,8 +104,8 @@ test "a run is saved, and listed with its settings and counts" {
     power_loss()
     start([])
     expect rows_of(trace)[1..] == [
-      "Run 2 color-aware 8,000 100 16,000 200 1 2 2",
-      "Run 1 color-blind 8,000 100 16,000 200 2 2 1",
+      "Run 2 color-aware 8,000 100 16,000 200 full full 1 2 2",
+      "Run 1 color-blind 8,000 100 16,000 200 full full 2 2 1",
     ]
     expect post_run("/traces/unknown", slow_link("blind")).status() == 404
   })
@@ -313,7 +313,7 @@ test "whatever fails during a run, a retry saves it just once" {
     _ = simulate(() => client.post("{trace}/runs", slow_link("blind"), :form))
     expect client.post("{trace}/runs", slow_link("blind"), :form).header("location")
       == "{trace}/runs/1"
-    expect rows_of(trace)[1..] == ["Run 1 color-blind 8,000 100 16,000 200 2 2 1"]
+    expect rows_of(trace)[1..] == ["Run 1 color-blind 8,000 100 16,000 200 full full 2 2 1"]
   })
 }
 

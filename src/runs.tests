@@ -36,6 +36,11 @@ test "starts that are left out, blank or equal to the bursts give the same run" 
     expect runs.all(run => csv_of(run) == csv_of(runs[0]))
     expect colors_of(runs[0]) == List.filled(7, "green")
     expect runs.map(run => form_on(run, "{trace}/runs") else "") == [forms[1], forms[1], forms[2]]
+    expect rows_of(trace)[1..] == [
+      "Run 3 color-blind 4,000,000 4,000 8,000,000 3,500 4,000 3,500 7 0 0",
+      "Run 2 color-blind 4,000,000 4,000 8,000,000 3,500 full full 7 0 0",
+      "Run 1 color-blind 4,000,000 4,000 8,000,000 3,500 full full 7 0 0",
+    ]
   })
 }
 
@@ -47,6 +52,27 @@ test "a committed bucket that starts empty makes the first packets yellow" {
     expect colors_of(run)[2..] == List.filled(5, "green")
     expect form_on(run, "{trace}/runs") == starting("0", "")
     expect form_on(trace, "{trace}/runs")?.contains("&committed_start=&peak_start=&") == true
+  })
+}
+
+test "a comparison and the list of runs show each run's own starts and totals" {
+  with_server(() => {
+    trace = saved(trace_a)
+    for form in [starting("", ""), starting("0", ""), starting("", "1000")] {
+      _ = run_of(trace, form)
+    }
+
+    expect get("{trace}/compare?run=1&run=2").contains("differ on 2 packets")
+    expect rows_of("{trace}/compare?run=1&run=2&run=3")[6..10] == [
+      "Committed start (bytes) full 0 full",
+      "Peak start (bytes) full full 1,000",
+      "green packets 7 (100.0%) 5 (71.4%) 7 (100.0%)",
+      "yellow packets 0 (0.0%) 2 (28.6%) 0 (0.0%)",
+    ]
+    expect rows_of(trace)[1..3] == [
+      "Run 3 color-blind 4,000,000 4,000 8,000,000 3,500 full 1,000 7 0 0",
+      "Run 2 color-blind 4,000,000 4,000 8,000,000 3,500 0 full 5 2 0",
+    ]
   })
 }
 

@@ -95,7 +95,8 @@ test "the smallest bursts in color-blind mode" {
       == "committed_rate=4000000&committed_burst=4000&peak_rate=8000000&peak_burst=3500&committed_start=&peak_start=&mode=blind"
     expect not get(page).contains(raised)
     expect colors_from(trace, offer) == "green green green green green green green"
-    expect rows_of(trace)[1..] == ["Run 1 color-blind 4,000,000 4,000 8,000,000 3,500 7 0 0"]
+    expect rows_of(trace)[1..]
+      == ["Run 1 color-blind 4,000,000 4,000 8,000,000 3,500 full full 7 0 0"]
     expect colors_from(trace, offer.replace("burst=4000", "burst=3999"))
       == "green green green green yellow green green"
     expect colors_from(trace, offer.replace("burst=3500", "burst=3499"))

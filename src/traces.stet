@@ -128,7 +128,8 @@ fn run_table(state: State, id: Str) -> Html {
     <form action="/traces/{id}/compare">
     <table>
     <thead><tr><th>Run</th><th>Mode</th><th>Committed rate (bit/s)</th><th>Committed burst (bytes)</th>
-    <th>Peak rate (bit/s)</th><th>Peak burst (bytes)</th><th>Green</th><th>Yellow</th><th>Red</th></tr></thead>
+    <th>Peak rate (bit/s)</th><th>Peak burst (bytes)</th>
+    <th>Committed start (bytes)</th><th>Peak start (bytes)</th><th>Green</th><th>Yellow</th><th>Red</th></tr></thead>
     <tbody>{rows}</tbody>
     </table>
     <p><button disabled={rows.size < 2}>Compare the checked runs</button></p>
@@ -138,19 +139,20 @@ fn run_table(state: State, id: Str) -> Html {
 
 fn run_row(id: Str, number: Int, run: Run) -> Html {
   Run { settings, totals } = run
-  numbers = layout.number_cells([
+  rates_and_bursts = layout.number_cells([
     settings.committed_rate,
     settings.committed_burst,
     settings.peak_rate,
     settings.peak_burst,
-    totals.green.packets,
-    totals.yellow.packets,
-    totals.red.packets,
   ])
+
+  counts = layout.number_cells([totals.green.packets, totals.yellow.packets, totals.red.packets])
 
   """
     <tr><td><input type="checkbox" name="run" value="{number}" aria-label="Compare run {number}">
-    <a href="/traces/{id}/runs/{number}">Run {number}</a></td><td>{settings.mode.title}</td>{numbers}</tr>
+    <a href="/traces/{id}/runs/{number}">Run {number}</a></td><td>{settings.mode.title}</td>{rates_and_bursts}
+    <td>{layout.start_text(settings.committed_start)}</td>
+    <td>{layout.start_text(settings.peak_start)}</td>{counts}</tr>
     """
 }
 
