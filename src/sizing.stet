@@ -59,6 +59,7 @@ pub fn solve(trace: Trace, question: Question) -> Findings uses nothing {
 // can't be below its committed rate, so it may be higher than the one found.
 pub fn Findings.offer(self) -> Settings? {
   claim (result is none) == (@committed.answer.rate is none or @peak.answer.rate is none)
+  claim if result is some(offer) { offer.committed_start is none and offer.peak_start is none }
 
   committed_rate = try @committed.answer.rate
   peak_rate = try @peak.answer.rate
