@@ -43,6 +43,8 @@ for run in 1 2 3 4 5 6 7 8; do
   call 303 "$trace/runs" \
     -d "committed_rate=${run}000003&committed_burst=9000&peak_rate=12000007&peak_burst=20000&mode=aware"
 done
+call 303 "$trace/runs" -d "committed_start=7&peak_start=150" \
+  -d "committed_rate=5000003&committed_burst=9000&peak_rate=12000007&peak_burst=20000&mode=aware"
 
 kill $server
 wait $server
@@ -54,18 +56,26 @@ call 200 "$trace/runs/5?from=1000000"
 grep -q "Packets 1,000,000 to 1,000,000 of 1,000,000" reply
 call 200 "$trace/compare?run=1&run=2&run=3&run=4&run=5&run=6&run=7&run=8&only_differences=true"
 
-# These buckets count in eight-billionths of a byte. Each number stays below 2^53, so awk is exact.
+# Run 5's rows, with the committed and peak starts in the arguments. These buckets count in
+# eight-billionths of a byte. Each number stays below 2^53, so awk is exact.
+marks() {
+  awk -v c="$1" -v p="$2" 'BEGIN { byte = 8e9; c *= byte; p *= byte }
+  {
+    c += ($1 - last) * 5000003; if (c > 9000 * byte) c = 9000 * byte
+    p += ($1 - last) * 12000007; if (p > 20000 * byte) p = 20000 * byte
+    last = $1; size = $2 * byte; c_before = int(c / byte); p_before = int(p / byte)
+    if ($3 == "red" || p < size) color = "red"
+    else if ($3 == "yellow" || c < size) { color = "yellow"; p -= size }
+    else { color = "green"; p -= size; c -= size }
+    printf "%d,%.0f,%d,%s,%s,%d,%d,%d,%d\r\n", NR, $1, $2, $3, color, c_before, c / byte, p_before, p / byte
+  }' packets.txt
+}
+
+call 200 "$trace/runs/9/marked.csv"
+marks 7 150 >expected.csv
+tail -n +2 reply | cmp - expected.csv
 call 200 "$trace/runs/5/marked.csv"
-awk 'BEGIN { byte = 8e9; c = 9000 * byte; p = 20000 * byte }
-{
-  c += ($1 - last) * 5000003; if (c > 9000 * byte) c = 9000 * byte
-  p += ($1 - last) * 12000007; if (p > 20000 * byte) p = 20000 * byte
-  last = $1; size = $2 * byte; c_before = int(c / byte); p_before = int(p / byte)
-  if ($3 == "red" || p < size) color = "red"
-  else if ($3 == "yellow" || c < size) { color = "yellow"; p -= size }
-  else { color = "green"; p -= size; c -= size }
-  printf "%d,%.0f,%d,%s,%s,%d,%d,%d,%d\r\n", NR, $1, $2, $3, color, c_before, c / byte, p_before, p / byte
-}' packets.txt >expected.csv
+marks 9000 20000 >expected.csv
 tail -n +2 reply | cmp - expected.csv
 
 # The run's own page and the comparison, which shows the saved totals, both have awk's totals.
