@@ -21,12 +21,17 @@ The pages' forms work from a shell too:
 
     trace=$(curl -s -o /dev/null -w '%{redirect_url}' -F trace=@sample-trace.txt 127.0.0.1:8080/traces)
     curl "$trace/runs" -d committed_rate=4000000 -d committed_burst=3000 \
-      -d peak_rate=8000000 -d peak_burst=6000 -d mode=aware
+      -d peak_rate=8000000 -d peak_burst=6000 -d committed_start=1500 -d mode=aware
     curl "$trace/runs/1/marked.csv"
     curl "$trace/smallest-bursts?committed_rate=4000000&peak_rate=8000000&mode=blind"
     curl "$trace/smallest-rates?committed_burst=3000&peak_burst=6000&mode=aware"
 
 Rates are in bits per second, and bursts and tokens are in bytes. The mode is `blind` or `aware`.
+
+A capture often begins on a link that's already busy, and full buckets flatter it. So a run can have a
+`committed_start` and a `peak_start`, which are the tokens that each bucket holds when the first packet
+arrives, from 0 to its burst. One that's blank or left out means full. The searches always start full.
+Once a run has been saved with a start, a release from before there were starts refuses to open the data.
 
 ## Traces
 
@@ -42,6 +47,8 @@ that separates them with just a CR is refused. A trace can have 1,000,000 packet
 
 For any packets and any settings:
 - Each bucket's tokens stay between zero and its burst size, and the marker's arithmetic can't overflow.
+- The first packet finds in each bucket the start that's in the settings, or a full bucket if there's none.
+  That a page shows that same start is only tested.
 - In color-aware mode, a packet that arrived yellow is never marked green, and a red one stays red.
 - Each color's count and bytes are those of the packets that were marked that color, and they add up to
   the trace's packets and bytes.
@@ -51,12 +58,15 @@ For any packets and any settings:
   earns in that time. The same holds for the green and yellow bytes together, with the peak settings.
 
 For any search that returns:
-- Each bucket is never short at the burst or rate that's found, and with any less, some packet finds it
-  short. "No rate is enough" means that even the highest isn't.
+- Each bucket, starting full, is never short at the burst or rate that's found, and with any less, some
+  packet finds it short. "No rate is enough" means that even the highest isn't.
 - The deciding packets and the average loads are the ones that NOTES.md defines (src/lone_bucket.stet).
-- Settings are offered just when both buckets have answers, and a run with them marks no packet down.
-- A run that has less than a bucket needs marks some packet down, whatever its other bucket has.
-- A run whose peak bucket has what it needs makes no new red packet, whatever its committed settings.
+- Settings are offered just when both buckets have answers. They have no starts, and a run with them marks
+  no packet down.
+- A run that has less than a bucket needs marks some packet down, whatever its starts are and its other
+  bucket has.
+- A run whose peak bucket has what it needs and starts full makes no new red packet, whatever its committed
+  settings.
 
 It's only tested that a search returns, that the offered settings are no higher than they have to be,
 and which buckets get a warning.
@@ -87,9 +97,10 @@ These are only tested:
 - Recovery from crashes and a full disk.
 
 test/largest.sh runs the largest trace through the built server, and checks its totals and every row of
-its CSV against a separate marker. test/largest-searches.sh searches a trace of 1,000,000 packets, four
-requests at once, and allows each 5 s. test/slow-machine.sh gives each route its largest job on a server
-that valgrind slows down, and is skipped if there's no valgrind.
+its CSV against a separate marker. It checks the CSV of a run with starts too. test/largest-searches.sh
+searches a trace of 1,000,000 packets, four requests at once, and allows each 5 s. Run it with
+`stet test --thorough --scripts`, since a plain `stet test` makes a slower build. test/slow-machine.sh gives
+each route its largest job on a server that valgrind slows down, and is skipped if there's no valgrind.
 
 Each time that a stored trace is read, it's checked that its packets are in order and that none is
 missing. A run's counts are checked against the trace's number of packets when the run is saved. A request
