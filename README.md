@@ -45,10 +45,9 @@ that separates them with just a CR is refused. A trace can have 1,000,000 packet
 
 ## What's proved
 
-For any packets and any settings:
+Marking, for any trace and any settings that a run can have:
 - Each bucket's tokens stay between zero and its burst size, and the marker's arithmetic can't overflow.
-- The first packet finds in each bucket the start that's in the settings, or a full bucket if there's none.
-  That a page shows that same start is only tested.
+- The first packet finds each bucket at the run's start for it, or full if the run gives none.
 - In color-aware mode, a packet that arrived yellow is never marked green, and a red one stays red.
 - Each color's count and bytes are those of the packets that were marked that color, and they add up to
   the trace's packets and bytes.
@@ -57,40 +56,40 @@ For any packets and any settings:
 - In any stretch of a trace, the green bytes are at most the committed burst plus what the committed rate
   earns in that time. The same holds for the green and yellow bytes together, with the peak settings.
 
-For any search that returns:
-- Each bucket, starting full, is never short at the burst or rate that's found, and with any less, some
-  packet finds it short. "No rate is enough" means that even the highest isn't.
-- The deciding packets and the average loads are the ones that NOTES.md defines (src/lone_bucket.stet).
-- Settings are offered just when both buckets have answers. They have no starts, and a run with them marks
-  no packet down.
-- A run that has less than a bucket needs marks some packet down, whatever its starts are and its other
-  bucket has.
-- A run whose peak bucket has what it needs and starts full makes no new red packet, whatever its committed
-  settings.
+Searching, where a packet is *marked down* if it gets a worse color than it came with. In color-blind
+mode, every packet counts as having come green.
+- A run with the settings that a search offers marks no packet down. It starts with full buckets, and the
+  promise doesn't hold for lower starts.
+- Each burst or rate that's found is the smallest that will do. Give that bucket any less, keeping the mode
+  and its other setting, and some packet is marked down, whatever the starts and the other bucket are.
+- "No rate is enough" means that even the highest rate marks some packet down. That's the only time that no
+  settings are offered.
+- If the peak bucket starts full, with the rate and burst in the search's answer, no packet is marked down
+  to red, whatever the committed settings are.
+- The deciding packets and the average loads in the answer are the ones that NOTES.md defines.
 
-It's only tested that a search returns, that the offered settings are no higher than they have to be,
+It's only tested that a search finishes, that the offered settings are no higher than they have to be,
 and which buckets get a warning.
 
-From a file to a saved run:
+Saving:
 - If a file is accepted, each line that has more than blanks and a comment becomes one packet, in the
   file's order. Reading a line's fields, and refusing lines that end with just a CR, are only tested.
-- The packets that are read from the store are the ones that were saved, in the same order. No route
-  changes them while their trace is kept.
-- A run is saved with its settings, under the trace that was read for it. Its totals are the ones that
-  RFC 2698's rules give for those packets and settings, and adding up the marks again, as the run's own
-  page does, gives the same.
-- No route edits a saved trace or run, or keeps a run without its trace.
+- A trace's packets are read back just as they were saved, in the same order.
+- A run is saved with its settings, under the trace that it was worked out from. Its saved totals are the
+  ones that RFC 2698's rules give, and so are those worked out again for its own page.
+- No request changes a saved trace or run, or leaves a run without its trace.
 
 These proofs assume that Stet's store works, and that it never gives a deleted trace's id to a new one.
 They don't follow a request from start to finish. So it's only tested that a good file or run is accepted,
-that a request uses the file, trace and settings that were sent, and that a delete takes only the trace
-that was named.
+that a request uses the file, trace and settings that were sent, that the pages and downloads show what
+was saved or worked out, and that a delete takes only the trace that was named.
 
 ## What's tested, or checked as it runs
 
 These are only tested:
 - Reading the forms of settings, and all that the pages, charts and CSV show. The pages are tested as text,
   and not in a browser.
+- That the original file downloads just as it was uploaded.
 - The limits: a trace's size, 1,000 runs, four requests at once, and 1 GiB of files, which test/quota.sh
   fills on the built server. That script is skipped if the disk has less than 3 GB free. The limit of
   100,000 traces is Stet's own, and isn't tested here.
