@@ -50,3 +50,49 @@ All of it was on the built server. There's no browser here, so I read the pages 
   deletes. All that had been acknowledged was kept.
 - Data from the last release, a second server on the same data, and each stored file cut short, altered or
   removed. It gave the right answer, or refused.
+
+## 2027-01-07, of 26cc658
+A second review of the same code, looking where the one above didn't. One minor bug, in an error message. I
+saw no wrong color, token count or total, and no lost data. The bug above is still there, and it doesn't take
+four downloads: with three at once, and someone uploading, 10 of 134 downloads of that CSV got 507.
+
+### Bug: a UTF-16 trace with CR LF line endings is told to use CR LF line endings
+**Input.** Upload a good trace that was saved as UTF-16, which is what `>` writes in Windows PowerShell 5:
+
+    printf '0 1500\r\n120000 64 yellow\r\n' | iconv -t UTF-16 > trace.txt
+
+**The right answer** is to accept it, or to refuse it for its encoding. Each line ends with CR LF, which
+README.md allows, and neither it nor the upload page says which encoding a trace needs.
+
+**What it did.** It gave 400, "Line 1: it ends with just a CR, so save the file with LF or CR LF line
+endings." That's false, and following it doesn't help. Saved with LF, the file gets "Line 1: the time must be
+a whole number of nanoseconds, from 0 to 9223372036854775807", for a time of 0. Nothing is saved either way.
+
+### For the owner to decide
+Neither breaks a written rule.
+- **A misspelled start is ignored, so the run has a full bucket.** This only affects the shell, which
+  README.md invites. With `commited_start=0`, a run of sample-trace.txt is saved with no warning, and its
+  first packet is green instead of yellow. The run's page does show a blank start. A search also ignores a
+  `committed_start` in its address, and gives the answer for full buckets.
+- **With 1 GB, a few slow downloads hold up large uploads.** While three clients fetched an 86 MB CSV at
+  2 MB/s each, a fourth got 503, and a 30 MB upload waited 30 s and got 503. Pages still worked, and the three
+  downloads arrived whole. That's the server library holding off callers, but README.md only warns of it
+  for less than 1 GB.
+
+### What I tried
+All of it was on the built server. There's no browser here, so I read the pages as HTML and SVG.
+- 376 charts against a separate exact model, along their whole width, with the close-ups, lanes and time
+  axes. The levels were within a pixel if the burst was 64 bytes or more and the chart covered at least 1 µs.
+  Smaller ones are coarser, since a chart is drawn in whole bytes and nanoseconds.
+- 919 pages of packets, reached by submitting Next, Previous, Go and "Show only those" as a browser would, in
+  runs and in comparisons of 2 to 8 runs. No row was missing, repeated or wrong.
+- 100,000 traces, and then a kill. The list showed each once and in order, one more got 507, and a delete made
+  room for it. I also deleted a trace and restarted between two pages of the list.
+- Eight uploads at once racing for the last of the 1 GiB, which admitted just what fits. 150 uploads and
+  deletes of a 30 MB trace gave the disk back, and deleting one of two equal files kept the other.
+- 15 SIGTERMs during uploads, runs and deletes, 10 of them after a spell of failing writes or no free file
+  descriptors. All that had been acknowledged was kept, the server recovered by itself, and no quota was lost.
+- With 1 GB and 1,000,000 packets: 12 uploads, 20 comparisons, 40 searches or 50 pages at once, 24 deletes at
+  once among other writes, and 200 abandoned requests. All that waited for an answer got one.
+- HEAD, ranges, odd ids and queries, a key reused for another request or after a kill, 32 MiB of blanks, zeros
+  or commas, data reached through a link, `HOSTS`, and a proxy's headers.
