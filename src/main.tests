@@ -44,6 +44,11 @@ pub fn rows_of(path: Str) -> List<Text> {
   })
 }
 
+// Returns the HTML of the message that says why a request was refused.
+pub fn problem_in(reply: Reply) -> Text {
+  (reply.body.cut_text("role='alert'>").1 else panic("no message")).cut_text("</p>").0
+}
+
 test "a new bench has no traces, and a wrong address gets a page" {
   with_server(() => {
     expect get("/").body.contains("There are no traces here.")

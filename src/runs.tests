@@ -1,7 +1,7 @@
-// Runs whose buckets don't start full.
-import server/scenarios { power_loss, start }
-import ./main { get, post_run, rows_of, with_server }
-import ./searches { colors_from, form_on, saved, trace_a }
+// Runs whose buckets don't start full, and the settings that a run is sent.
+import server/scenarios { anonymous, power_loss, start }
+import ./main { get, post_run, problem_in, rows_of, with_server }
+import ./searches { colors_from, form_in, form_on, saved, trace_a }
 
 with scenarios
 
@@ -163,5 +163,55 @@ test "a search ignores any starts that it's sent" {
   with_server(() => {
     search = "{saved(trace_a)}/smallest-{each("bursts", "rates")}"
     expect get("{search}?{starting("0", "half")}").body == get("{search}?{link_a}&mode=blind").body
+  })
+}
+
+const usual = "{link_a}&mode=blind"
+
+test "a run that's sent a name that isn't a setting, or a field in its address, isn't saved" {
+  with_server(() => {
+    trace = saved(trace_a)
+    for (address, extra, shown) in [
+      ("", "&commited_start=0", "commited_start"),
+      ("", "&peak-start=", "peak-start"),
+      ("", "&%3Cb%3E=1", "&lt;b&gt;"),
+      ("?committed_start=0", "", "committed_start"),
+    ] {
+      refused = anonymous().post("{trace}/runs{address}", "{usual}{extra}", :form)
+      expect refused.status() == 400 and problem_in(refused).contains(shown)
+      expect form_in(refused.body, "{trace}/runs") == starting("", "")
+    }
+
+    expect get(trace).contains("hasn't been run yet")
+    run = run_of(trace, "{usual}&committed_start=0")
+    expect run == "{trace}/runs/1"
+    expect colors_of(run).join(" ") == "yellow yellow green green green green green"
+  })
+}
+
+test "a name that isn't a setting comes before other mistakes, but after an unknown trace" {
+  with_server(() => {
+    trace = saved(trace_a)
+    misspelled = usual.replace("peak_rate", "peak_rat")
+    for form in [misspelled, "mode=aware&{misspelled}", "peak_start=%ff&{misspelled}"] {
+      refused = post_run(trace, form)
+      expect refused.status() == 400 and problem_in(refused).contains("“peak_rat”")
+      expect post_run("/traces/unknown", form).status() == 404
+    }
+  })
+}
+
+test "a search that's sent a name that isn't a setting is refused" {
+  with_server(() => {
+    trace = saved(trace_a)
+    for (route, form) in [
+      ("smallest-bursts", "committed_rate=4000000&peak_rate=8000000&mode=blind"),
+      ("smallest-rates", "committed_burst=4000&peak_burst=3500&mode=blind"),
+    ] {
+      refused = get("{trace}/{route}?{usual}&commited_start=0")
+      expect refused.status() == 400 and problem_in(refused).contains("commited_start")
+      expect form_in(refused.body, "{trace}/{route}") == "{form}"
+      expect get("/traces/unknown/{route}?{usual}&commited_start=0").status() == 404
+    }
   })
 }

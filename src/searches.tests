@@ -29,8 +29,10 @@ fn rates_for(trace: Str, committed_burst: Int, peak_burst: Int, mode: Str = "bli
 
 // Returns what a browser would send from the page's form for `action`, or none if there's no such
 // form.
-pub fn form_on(page: Str, action: Str) -> Text? {
-  form = (try get(page).body.cut_text("action=\"{action}\">").1).cut_text("</form>").0
+pub fn form_on(page: Str, action: Str) -> Text? { form_in(get(page).body, action) }
+
+pub fn form_in(html: Str, action: Str) -> Text? {
+  form = (try html.cut_text("action=\"{action}\">").1).cut_text("</form>").0
   numbers = form.cut_text("<select").0.split_text(` name="`).list()[1..].map(input => {
     "{input.cut('"').0}={(input.cut_text(`value="`).1 else "").cut('"').0}"
   })
