@@ -1,4 +1,5 @@
 // Runs whose buckets don't start full, and the settings that a run is sent.
+import multipart
 import server/scenarios { anonymous, power_loss, start }
 import ./main { get, post_run, problem_in, rows_of, with_server }
 import ./searches { colors_from, form_in, form_on, saved, trace_a }
@@ -212,6 +213,88 @@ test "a search that's sent a name that isn't a setting is refused" {
       expect refused.status() == 400 and problem_in(refused).contains("commited_start")
       expect form_in(refused.body, "{trace}/{route}") == "{form}"
       expect get("/traces/unknown/{route}?{usual}&commited_start=0").status() == 404
+    }
+  })
+}
+
+// Any of these values suits any of the others.
+table Setting     | value: Str {
+  committed_rate  | "4000000"
+  committed_burst | "4000"
+  peak_rate       | "8000000"
+  peak_burst      | "3500"
+  mode            | "aware"
+  committed_start | "0"
+  peak_start      | "1000"
+}
+
+// What can go wrong when a setting is typed in a shell.
+type Slip =
+  | left_out
+  | in_address
+  | also_in_address
+  | also_blank
+  | lost_letter(u8)
+  | extra_letter(u8)
+  | capitals
+
+type Fields = List<(Text, Text)>
+
+// Returns the fields for a run's address, and those for its body.
+fn fields_with(slips: Map<Setting, Slip>) -> (Fields, Fields) {
+  var address = Fields(), body = Fields()
+  for setting in Setting.all {
+    name = "{setting.name}"
+    value = "{setting.value}"
+    match slips.get(setting) {
+      none => body.push((name, value))
+      some(:left_out) => {}
+      some(:in_address) => address.push((name, value))
+      some(:also_in_address) => {
+        body.push((name, value))
+        address.push((name, "1"))
+      }
+      some(:also_blank) => body.extend([(name, ""), (name, value)])
+      some(:lost_letter(at)) => {
+        body.push(("{name[..at % name.size]}{name[at % name.size + 1..]}", value))
+      }
+      some(:extra_letter(at)) => {
+        body.push(("{name[..at % name.size + 1]}{name[at % name.size..]}", value))
+      }
+      some(:capitals) => body.push((name.upper_ascii(), value))
+    }
+  }
+
+  (address, body)
+}
+
+fn joined(fields: Fields) -> Text { fields.map(((name, value)) => "{name}={value}").join("&") }
+
+type FewSlips = List<(Setting, Slip)> where it.size <= 2
+
+test "whatever the slips, a run is saved with every setting that was sent, or isn't saved" (
+  slips: FewSlips,
+  is_multipart: Bool,
+) {
+  (address, body) = fields_with(Map.of_pairs(slips))
+  with_server(() => {
+    trace = saved(trace_a)
+    path = "{trace}/runs?{joined(address)}"
+    reply = if is_multipart {
+      form = multipart.encode(body.map(((name, value)) => multipart.Part.field(name, value)))
+      anonymous()
+        .with_header("content-type", form.content_type)
+        .call_with_bytes("POST", path, form.body)
+    } else {
+      anonymous().post(path, joined(body), :form)
+    }
+
+    if reply.status() == 303 {
+      shown = form_on(reply.header("location"), "{trace}/runs") else panic("no form")
+      for (name, value) in address + body { expect shown.split('&').has("{name}={value}") }
+    } else {
+      expect reply.status() == 400 and not slips.is_empty()
+      expect get(trace).contains("hasn't been run yet")
     }
   })
 }
