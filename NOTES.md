@@ -23,6 +23,7 @@
 10. The first packet finds in each bucket the start that the run shows.
 11. A run with no starts, which includes every run that was saved before there were any, keeps the colors,
     tokens and totals that full buckets give it.
+12. A run is saved with every setting that was sent, or it isn't saved.
 
 ## Other rules
 - The marker is RFC 2698's, and not RFC 4115's. So a green packet draws on both buckets, and the peak rate
@@ -31,6 +32,11 @@
   fraction carried. It's from 0 to that bucket's burst, whatever the other bucket's start is. One that's
   left out, empty or just spaces means full.
 - Any other start gets 400, with a message that names it and the form as it was filled in. No run is saved.
+- A run or a search that's sent any name but a run's seven settings gets 400, even if its value is blank.
+  So does a run with any field in its address. The message names one such field, ahead of any other mistake
+  in the settings, and the form comes back as it was filled in. An unknown trace gets 404 first.
+- A setting that's sent twice gets 400, except that a search ignores all that it's sent for the rates or
+  bursts that it finds. A setting that's sent as a file gets 415.
 - The list of runs and a comparison show each start, or "full" if none was given. A start that equals its
   burst is shown as a number. The form on a run's page holds its starts, and on a trace's page they're blank.
 - A fraction of a byte is carried to the next refill, since dropping it would starve a bucket when packets

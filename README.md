@@ -26,7 +26,8 @@ The pages' forms work from a shell too:
     curl "$trace/smallest-bursts?committed_rate=4000000&peak_rate=8000000&mode=blind"
     curl "$trace/smallest-rates?committed_burst=3000&peak_burst=6000&mode=aware"
 
-Rates are in bits per second, and bursts and tokens are in bytes. The mode is `blind` or `aware`.
+Rates are in bits per second, and bursts and tokens are in bytes. The mode is `blind` or `aware`. A name that
+isn't a setting gets 400, and so does any field in a run's address.
 
 A capture often begins on a link that's already busy, and full buckets flatter it. So a run can have a
 `committed_start` and a `peak_start`, which are the tokens that each bucket holds when the first packet
@@ -74,6 +75,8 @@ and which buckets get a warning.
 Saving:
 - If a file is accepted, each line that has more than blanks and a comment becomes one packet, in the
   file's order. Reading a line's fields, and refusing lines that end with just a CR, are only tested.
+- If a run's settings are accepted, every field of its form is a setting, and has the value that was sent.
+  Its address has no fields. Splitting a request into its fields is only tested.
 - A trace's packets are read back just as they were saved, in the same order.
 - A run is saved with its settings, under the trace that it was worked out from. Its saved totals are the
   ones that RFC 2698's rules give, and so are those worked out again for its own page.
@@ -87,7 +90,7 @@ was saved or worked out, and that a delete takes only the trace that was named.
 ## What's tested, or checked as it runs
 
 These are only tested:
-- Reading the forms of settings, and all that the pages, charts and CSV show. The pages are tested as text,
+- Reading a search's settings, the messages for mistakes, and all that the pages, charts and CSV show. The pages are tested as text,
   and not in a browser.
 - That the original file downloads just as it was uploaded.
 - The limits: a trace's size, 1,000 runs, four requests at once, and 1 GiB of files, which test/quota.sh

@@ -10,11 +10,15 @@ pub fn with_server(scene: fn()) { scenarios.run(main, scene) }
 
 pub fn get(path: Str) -> Reply { anonymous().get(path) }
 
-pub fn upload(name: Str, contents: Str) -> Reply {
-  form = multipart.encode([:file("trace", name, "text/plain", contents)])
+pub fn post_form(path: Str, parts: [multipart.Part]) -> Reply {
+  form = multipart.encode(parts)
   anonymous()
     .with_header("content-type", form.content_type)
-    .call_with_bytes("POST", "/traces", form.body)
+    .call_with_bytes("POST", path, form.body)
+}
+
+pub fn upload(name: Str, contents: Str) -> Reply {
+  post_form("/traces", [:file("trace", name, "text/plain", contents)])
 }
 
 const sample = "0 100\n0 100 green\n0 100\n50000000 100 red\n100000000 100 yellow\n"

@@ -1,6 +1,6 @@
 // The routes that make and show runs.
 import markup
-import server/http { Anyone, NoLimit, Request, Response }
+import server/http { Anyone, Body, NoLimit, Request, Response }
 import server/rules
 import server/sheets
 import server/verbs { Verbs }
@@ -10,7 +10,8 @@ import ./marked_csv
 import ./marker
 import ./paging { PacketNumber }
 import ./run_page
-import ./settings_form { SettingsForm }
+import ./sent_fields
+import ./settings_form
 import ./state { database }
 
 pub fn add_routes(edit router: http.Router<()>) {
@@ -27,9 +28,11 @@ pub fn add_routes(edit router: http.Router<()>) {
   )
 }
 
-fn add(_: Anyone<NoLimit>, request: Request, id: Str, form: SettingsForm) -> Response {
+fn add(_: Anyone<NoLimit>, request: Request, id: Str, body: Body) -> Response {
   upload = database.read(request, state => state.upload(id))
-  settings = form.settings() catch mistake {
+  sent = sent_fields.in_body(request, body)
+  settings = settings_form.read_run(sent_fields.in_address(request), sent) catch mistake {
+    form = settings_form.filled_from(sent)
     content: Html = "{layout.problem(mistake.message)}{form.html(id)}"
     return layout.respond(400, "New run of {upload.name}", content)
   }

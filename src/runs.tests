@@ -1,7 +1,8 @@
 // Runs whose buckets don't start full, and the settings that a run is sent.
 import multipart
+import url
 import server/scenarios { anonymous, power_loss, start }
-import ./main { get, post_run, problem_in, rows_of, with_server }
+import ./main { get, post_form, post_run, problem_in, rows_of, with_server }
 import ./searches { colors_from, form_in, form_on, saved, trace_a }
 
 with scenarios
@@ -281,10 +282,7 @@ test "whatever the slips, a run is saved with every setting that was sent, or is
     trace = saved(trace_a)
     path = "{trace}/runs?{joined(address)}"
     reply = if is_multipart {
-      form = multipart.encode(body.map(((name, value)) => multipart.Part.field(name, value)))
-      anonymous()
-        .with_header("content-type", form.content_type)
-        .call_with_bytes("POST", path, form.body)
+      post_form(path, body.map(((name, value)) => multipart.Part.field(name, value)))
     } else {
       anonymous().post(path, joined(body), :form)
     }
@@ -296,5 +294,32 @@ test "whatever the slips, a run is saved with every setting that was sent, or is
       expect reply.status() == 400 and not slips.is_empty()
       expect get(trace).contains("hasn't been run yet")
     }
+  })
+}
+
+test "a setting is sent once, though a search ignores all that it's sent for what it finds" {
+  with_server(() => {
+    trace = saved(trace_a)
+    search = "{trace}/smallest-bursts?{usual}"
+    for reply in [post_run(trace, "{usual}&mode=aware"), get("{search}&mode=aware")] {
+      expect reply.status() == 400 and problem_in(reply) == "“mode” was sent more than once."
+    }
+
+    expect get("{search}&peak_burst=half&committed_burst=%ff").body == get(search).body
+  })
+}
+
+test "a run's settings have to be a form's text" {
+  with_server(() => {
+    trace = saved(trace_a)
+    expect anonymous().post("{trace}/runs", "\{}", :json).status() == 415
+    for (name, status) in [("committed_start", 415), ("trace", 400)] {
+      fields = url.parse_query(usual)
+      var parts = fields.map(field => multipart.Part.field(field.name, field.value))
+      parts.push(:file(name, "zero.txt", "text/plain", "0"))
+      expect post_form("{trace}/runs", parts).status() == status
+    }
+
+    expect anonymous().post("{trace}/runs", usual, :text).header("location") == "{trace}/runs/1"
   })
 }

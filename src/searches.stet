@@ -4,7 +4,8 @@ import server/http { Anyone, Request, Response }
 import server/verbs { Verbs }
 import ./heavy
 import ./layout
-import ./settings_form { Search, SettingsForm }
+import ./sent_fields
+import ./settings_form { Search }
 import ./sizing { Finding, Findings, Stretch }
 import ./state { database }
 
@@ -15,24 +16,15 @@ pub fn add_routes(edit router: http.Router<()>) {
   })
 }
 
-data Rates is http.Query { committed_rate: Text = "", peak_rate: Text = "", mode: Text = "" }
-data Bursts is http.Query { committed_burst: Text = "", peak_burst: Text = "", mode: Text = "" }
+fn show_bursts(_: Anyone, request: Request, id: Str) -> Response { show(request, id, :bursts) }
+fn show_rates(_: Anyone, request: Request, id: Str) -> Response { show(request, id, :rates) }
 
-fn show_bursts(_: Anyone, request: Request, id: Str, given: Rates) -> Response {
-  Rates { committed_rate, peak_rate, mode } = given
-  show(request, id, SettingsForm { committed_rate, peak_rate, mode }, :bursts)
-}
-
-fn show_rates(_: Anyone, request: Request, id: Str, given: Bursts) -> Response {
-  Bursts { committed_burst, peak_burst, mode } = given
-  show(request, id, SettingsForm { committed_burst, peak_burst, mode }, :rates)
-}
-
-fn show(request: Request, id: Str, form: SettingsForm, search: Search) -> Response {
+fn show(request: Request, id: Str, search: Search) -> Response {
   upload = database.read(request, state => state.upload(id))
   title = "Smallest {search.name} for {upload.name}"
-  own_form = form.search_html(id, search)
-  question = form.question(search) catch mistake {
+  sent = sent_fields.in_address(request)
+  own_form = settings_form.filled_from(sent).search_html(id, search)
+  question = settings_form.read_search(sent, search) catch mistake {
     return layout.respond(400, title, "{layout.problem(mistake.message)}{own_form}")
   }
 

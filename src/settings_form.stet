@@ -1,12 +1,12 @@
 // The forms in which an engineer chooses a run's settings, or gives some and searches for the rest.
 import markup
-import server/http
+import url { Param }
 import ./bucket { BitsPerSecond, BurstBytes, StartBytes }
 import ./marker { Mode, Settings }
 import ./sizing { Question }
 
 // The fields are text, so that a form with a mistake can be sent back as it was filled in.
-pub data SettingsForm is http.Form {
+pub data SettingsForm {
   committed_rate: Text = "",
   committed_burst: Text = "",
   peak_rate: Text = "",
@@ -43,7 +43,93 @@ pub fn filled_with(settings: Settings) -> SettingsForm {
   }
 }
 
-pub fn SettingsForm.settings(self) -> Settings {
+// A form that holds the first value that was sent for each setting.
+pub fn filled_from(sent: [Param]) -> SettingsForm {
+  SettingsForm {
+    committed_rate: first_value(sent, "committed_rate"),
+    committed_burst: first_value(sent, "committed_burst"),
+    peak_rate: first_value(sent, "peak_rate"),
+    peak_burst: first_value(sent, "peak_burst"),
+    mode: first_value(sent, "mode"),
+    committed_start: first_value(sent, "committed_start"),
+    peak_start: first_value(sent, "peak_start"),
+  }
+}
+
+fn first_value(sent: [Param], name: Str) -> Text {
+  sent.first_where(field => field.name == name)?.value else ""
+}
+
+pub fn is_setting(name: Str) -> Bool {
+  name is "committed_rate" | "committed_burst" | "peak_rate" | "peak_burst" | "mode"
+    | "committed_start" | "peak_start"
+}
+
+// Whether the field is a setting, and has the value that `settings` has for it.
+spec fn is_kept_in(settings: Settings, field: Param) -> Bool {
+  number = field.value.trim().to_int()
+  is_number_or_blank = number is not none or field.value.trim().is_empty()
+  match field.name {
+    "committed_rate" => number == settings.committed_rate
+    "committed_burst" => number == settings.committed_burst
+    "peak_rate" => number == settings.peak_rate
+    "peak_burst" => number == settings.peak_burst
+    "mode" => field.value == settings.mode.name
+    "committed_start" => is_number_or_blank and number == settings.committed_start
+    "peak_start" => is_number_or_blank and number == settings.peak_start
+    else => false
+  }
+}
+
+pub fn read_run(address: [Param], body: [Param]) -> Settings {
+  claim if succeeds {
+    address.is_empty() and every field in body { is_kept_in(result, field) }
+  }
+
+  check_names(body)
+  if address.first() is some(field) {
+    fail Mistake {
+      message: "A run's address can't have “{field.name}”. Send its settings in the form.",
+    }
+  }
+
+  for at, field in body {
+    invariant every done in body[..at] { done.value == first_value(body, done.name) }
+
+    check_sent_once(body, field.name)
+  }
+
+  filled_from(body).settings()
+}
+
+pub fn read_search(sent: [Param], search: Search) -> Question {
+  check_names(sent)
+  given = match search {
+    :bursts => ["committed_rate", "peak_rate", "mode"]
+    :rates => ["committed_burst", "peak_burst", "mode"]
+  }
+
+  for name in given { check_sent_once(sent, name) }
+  filled_from(sent).question(search)
+}
+
+fn check_names(sent: [Param]) {
+  if sent.first_where(field => not is_setting(field.name)) is some(field) {
+    fail Mistake { message: "There's no setting called “{field.name}”." }
+  }
+}
+
+fn check_sent_once(sent: [Param], name: Str) {
+  claim if succeeds {
+    every field in sent { if field.name == name { field.value == first_value(sent, name) } }
+  }
+
+  if sent.count(field => field.name == name) > 1 {
+    fail Mistake { message: "“{name}” was sent more than once." }
+  }
+}
+
+fn SettingsForm.settings(self) -> Settings {
   committed_rate = parse_rate("committed", @committed_rate)
   committed_burst = parse_burst("committed", @committed_burst)
   peak_rate = parse_rate("peak", @peak_rate)
@@ -63,7 +149,7 @@ pub fn SettingsForm.settings(self) -> Settings {
   }
 }
 
-pub fn SettingsForm.question(self, search: Search) -> Question {
+fn SettingsForm.question(self, search: Search) -> Question {
   match search {
     :bursts => {
       committed_rate = parse_rate("committed", @committed_rate)

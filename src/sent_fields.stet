@@ -1,0 +1,35 @@
+// Every field that a request was sent. A record that `is http.Form` or `is http.Query` would skip
+// the names that it doesn't have, and so hide a misspelled setting.
+import error
+import multipart
+import url { Param }
+import server/http { Body, Request }
+import ./settings_form
+
+pub fn in_address(request: Request) -> List<Param> {
+  url.parse_query(request.target().cut('?').1 else "")
+}
+
+pub fn in_body(request: Request, body: Body) -> List<Param> {
+  match request.media_type() else "text/plain" {
+    "application/x-www-form-urlencoded" | "text/plain" => url.parse_query(body.bytes.utf8_lossy())
+    "multipart/form-data" => {
+      in_parts(multipart.read_with_files(request.header("content-type"), body.bytes))
+    }
+    else => fail error.new(
+      415,
+      "a form has to be sent as application/x-www-form-urlencoded or multipart/form-data",
+    )
+  }
+}
+
+fn in_parts(form: multipart.Form) -> List<Param> {
+  var fields = form.fields.all.map(((name, value)) => Param { name, value })
+  for file in form.files {
+    name = file.header.field_name
+    if settings_form.is_setting(name) { fail error.new(415, "a setting can't be sent as a file") }
+    fields.push(Param { name, value: "" })
+  }
+
+  fields
+}
