@@ -1,10 +1,5 @@
 # Notes
 
-## Open questions
-- Should a start that's above its bucket's burst be refused? The ticket allows any start of 0 or more, but
-  then rules 1 and 10 can't both hold. For now it gets 400. The alternative is to lower it to the burst and
-  show that, which would save a run with a setting that nobody typed.
-
 ## What must always hold
 1. A bucket never holds less than zero tokens, or more than its burst size.
 2. In color-aware mode, a packet that arrived yellow is never marked green, and one that arrived red
@@ -31,7 +26,8 @@
 - A bucket's *start* is the whole bytes that it holds when the trace's first packet arrives, with no
   fraction carried. It's from 0 to that bucket's burst, whatever the other bucket's start is. One that's
   left out, empty or just spaces means full.
-- Any other start gets 400, with a message that names it and the form as it was filled in. No run is saved.
+- Any other start, including one above its burst, gets 400, with a message that names it and the form as it
+  was filled in. No run is saved.
 - A run or a search that's sent any name but a run's seven settings gets 400, even if its value is blank.
   So does a run with any field in its address. The message names one such field, ahead of any other mistake
   in the settings, and the form comes back as it was filled in. An unknown trace gets 404 first.
