@@ -19,6 +19,7 @@
 11. A run with no starts, which includes every run that was saved before there were any, keeps the colors,
     tokens and totals that full buckets give it.
 12. A run is saved with every setting that was sent, or it isn't saved.
+13. A download that looks complete is the whole CSV, even if its trace is deleted meanwhile.
 
 ## Other rules
 - The marker is RFC 2698's, and not RFC 4115's. So a green packet draws on both buckets, and the peak rate
@@ -62,7 +63,8 @@
 - Tables of packets have 200 rows to a page. The CSV has every packet, with the tokens in each bucket
   before and after it.
 - Only four requests work on traces at once. Others wait up to 30 s, and then get 503. Deleting a
-  trace doesn't count as one of them.
+  trace doesn't count as one of them, and a download counts only until it begins to send.
+- Deleting a trace breaks off any of its CSVs that are still being sent, short of their stated length.
 - Pages and downloads mark the saved packets again, so a release has to mark them just as the last one
   did.
 

@@ -13,7 +13,8 @@ give, or the smallest rates for given bursts, and offers a run with them.
 
 Then open http://127.0.0.1:8080. `HOST` and `PORT` change the address, `HOSTS` lists the names that it
 answers to, and `DATA` is the folder for its data (data/ by default). Give it at least 1 GB of memory.
-With less, it may refuse some of the largest uploads and downloads when several come at once.
+With less, or with a dozen at once, it may refuse some of the largest uploads. A download takes under 1 MB
+once it has begun, so downloads have no limit of their own, and slow ones don't hold up other requests.
 
 **There are no accounts.** Anyone who can reach the server can see and delete any trace.
 
@@ -92,6 +93,8 @@ was saved or worked out, and that a delete takes only the trace that was named.
 These are only tested:
 - Reading a search's settings, the messages for mistakes, and all that the pages, charts and CSV show. The pages are tested as text,
   and not in a browser.
+- That a CSV is whole, or else falls short of its stated length. Its rows come from the same marker as a
+  run's, but feeding it the stored packets a batch at a time is only tested.
 - That the original file downloads just as it was uploaded.
 - The limits: a trace's size, 1,000 runs, four requests at once, and 1 GiB of files, which test/quota.sh
   fills on the built server. That script is skipped if the disk has less than 3 GB free. The limit of
@@ -103,6 +106,10 @@ its CSV against a separate marker. It checks the CSV of a run with starts too. t
 searches a trace of 1,000,000 packets, four requests at once, and allows each 5 s. Run it with
 `stet test --thorough --scripts`, since a plain `stet test` makes a slower build. test/slow-machine.sh gives
 each route its largest job on a server that valgrind slows down, and is skipped if there's no valgrind.
+
+With 1 GB, test/downloads.sh fetches the largest CSV four at once, and test/crowd.sh makes each kind of
+largest request while slow clients download. slow/slow-downloads.sh reads four CSVs at 2 MB/s. It takes over
+a minute, so run it by hand after `stet build`.
 
 Each time that a stored trace is read, it's checked that its packets are in order and that none is
 missing. A run's counts are checked against the trace's number of packets when the run is saved. A request

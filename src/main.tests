@@ -211,6 +211,39 @@ test "several runs can be downloaded at once" {
   })
 }
 
+// It fills more than one of the store's batches, and each of its packets finds a different level.
+fn run_of_long_trace() -> (Text, Text) {
+  trace = upload("long.txt", List.filled_by(4_100, i => "{i} 1").join("\n")).header("location")
+  settings = "committed_rate=0&committed_burst=5000&peak_rate=0&peak_burst=6000&mode=blind"
+  (trace, post_run(trace, settings).header("location"))
+}
+
+fn is_whole_long_csv(reply: Reply) -> Bool {
+  rows = List.filled_by(4_100, i => {
+    "{i + 1},{i},1,,green,{5_000 - i},{4_999 - i},{6_000 - i},{5_999 - i}\r\n"
+  })
+
+  reply.body.cut('\n').1 == rows.join("") and reply.header("content-length") == "{reply.body.size}"
+}
+
+test "the buckets carry on through a long CSV" {
+  with_server(() => {
+    expect is_whole_long_csv(get("{run_of_long_trace().1}/marked.csv"))
+  })
+}
+
+test "a download that races a delete is whole, or doesn't look it" {
+  with_server(() => {
+    (trace, run) = run_of_long_trace()
+    replies = simulate(only: [], () => tasks.map_index(2, i => {
+      if i == 0 { get("{run}/marked.csv") } else { delete(trace) }
+    }))
+
+    if replies[0].end is :status(status) { expect status == 404 or is_whole_long_csv(replies[0]) }
+    expect replies[1].status() == 303
+  })
+}
+
 test "runs are compared side by side" {
   with_server(() => {
     trace = upload_sample()

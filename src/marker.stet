@@ -52,41 +52,46 @@ pub fn mark(trace: Trace, settings: Settings) -> List<Mark> uses nothing {
 
   claim every i in 0..result.size { ideal.agrees(result[i], trace.packets, settings, i) }
 
-  var committed =
-    Bucket(settings.committed_rate, settings.committed_burst, settings.committed_start)
-  var peak = Bucket(settings.peak_rate, settings.peak_burst, settings.peak_start)
-  var marks = List<Mark>()
+  var marker = Marker(settings), marks = List<Mark>()
   marks.reserve(trace.packets.size)
   for at, packet in trace.packets {
-    invariant committed.credit() == ideal.left_by(trace.packets, settings, at - 1).committed
-    invariant peak.credit() == ideal.left_by(trace.packets, settings, at - 1).peak
+    invariant marker.committed.credit() == ideal.left_by(trace.packets, settings, at - 1).committed
+    invariant marker.peak.credit() == ideal.left_by(trace.packets, settings, at - 1).peak
+    invariant marker.last_time == trace.packets.get(at - 1)?.time
     invariant marks.size == at
       and every i in 0..at { ideal.agrees(marks[i], trace.packets, settings, i) }
 
-    elapsed = if at == 0 { 0 } else { packet.time - trace.packets[at - 1].time }
-    marks.push(mark_packet(edit committed, edit peak, settings.mode, elapsed, packet))
+    marks.push(marker.mark_next(packet))
   }
 
   marks
 }
 
-fn mark_packet(
-  edit committed: Bucket,
-  edit peak: Bucket,
-  mode: Mode,
-  elapsed: Nanoseconds,
-  packet: Packet,
-) -> Mark {
-  committed.refill(elapsed)
-  peak.refill(elapsed)
-  found = Levels { committed: committed.tokens, peak: peak.tokens }
+// Marks a trace's packets one at a time, for a caller that doesn't hold them all.
+pub type Marker { mode: Mode, committed: Bucket, peak: Bucket, last_time: Nanoseconds? = none }
 
-  incoming: Color = if mode == :aware { packet.incoming else :green } else { :green }
-  color = color_for(incoming, packet.size <= peak.tokens, packet.size <= committed.tokens)
-  if color != :red { peak.spend(packet.size) }
-  if color == :green { committed.spend(packet.size) }
+pub fn Marker.new(settings: Settings) -> Marker {
+  Marker {
+    mode: settings.mode,
+    committed: Bucket(settings.committed_rate, settings.committed_burst, settings.committed_start),
+    peak: Bucket(settings.peak_rate, settings.peak_burst, settings.peak_start),
+  }
+}
 
-  Mark { color, found, left: Levels { committed: committed.tokens, peak: peak.tokens } }
+// Panics if the packet arrived before the last one.
+pub fn Marker.mark_next(edit self, packet: Packet) -> Mark {
+  elapsed: Nanoseconds = packet.time - (@last_time else packet.time)
+  @last_time = packet.time
+  @committed.refill(elapsed)
+  @peak.refill(elapsed)
+  found = Levels { committed: @committed.tokens, peak: @peak.tokens }
+
+  incoming: Color = if @mode == :aware { packet.incoming else :green } else { :green }
+  color = color_for(incoming, packet.size <= @peak.tokens, packet.size <= @committed.tokens)
+  if color != :red { @peak.spend(packet.size) }
+  if color == :green { @committed.spend(packet.size) }
+
+  Mark { color, found, left: Levels { committed: @committed.tokens, peak: @peak.tokens } }
 }
 
 table color_for(incoming: Color, fits_peak: Bool, fits_committed: Bool) -> Color {

@@ -1,4 +1,5 @@
 // The routes that make and show runs.
+import csv
 import markup
 import server/http { Anyone, Body, NoLimit, Request, Response }
 import server/rules
@@ -7,7 +8,6 @@ import server/verbs { Verbs }
 import ./heavy
 import ./layout
 import ./marked_csv
-import ./marker
 import ./paging { PacketNumber }
 import ./run_page
 import ./sent_fields
@@ -20,11 +20,10 @@ pub fn add_routes(edit router: http.Router<()>) {
     group.read("GET /traces/:id/runs/:number", show)
   })
 
-  // The largest trace's sheet can be over 130 MB, and is copied once it's written.
-  download_options = http.Options { ..heavy.options(), memory: 768 << 20 }
+  // A download takes as long as its client needs.
   router.with(
-    download_options,
-    group => group.read("GET /traces/:id/runs/:number/marked.csv", download),
+    http.Options { ..heavy.options(), time_limit: forever },
+    group => group.stream("GET /traces/:id/runs/:number/marked.csv", download),
   )
 }
 
@@ -63,11 +62,17 @@ fn show(_: Anyone, request: Request, id: Str, number: Int, position: Position) -
   )
 }
 
-fn download(_: Anyone, request: Request, id: Str, number: Int) -> Response {
+// While it waits for its client, this holds no turn, and only one batch of packets.
+fn download(_: Anyone, edit out: http.Stream, request: Request, id: Str, number: Int) {
   (upload, run) = database.read(request, state => (state.upload(id), state.run(id, number)))
-  sheet = heavy.with_trace(request, id, loaded => {
-    marked_csv.sheet_of(loaded.trace.packets, marker.mark(loaded.trace, run.settings))
+  size = heavy.with_trace(request, id, loaded => marked_csv.size_of(loaded.trace, run.settings))
+  head = sheets.download("{upload.name}-run-{number}.csv", csv.Writer.for_programs(','))
+  out.send_with(head, to => {
+    to.set_length(size)  // so that even over HTTP/1.0, a part can't pass for the whole
+    var writer = marked_csv.Writer(run.settings), position = 0
+    while database.read(request, state => state.batch(id, position)) is some(batch) {
+      writer.write(batch.packets, chunk => to.add(chunk))
+      position += 1
+    }
   })
-
-  sheets.download("{upload.name}-run-{number}.csv", sheet)
 }

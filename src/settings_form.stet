@@ -121,7 +121,9 @@ fn check_names(sent: [Param]) {
 
 fn check_sent_once(sent: [Param], name: Str) {
   claim if succeeds {
-    every field in sent { if field.name == name { field.value == first_value(sent, name) } }
+    every field in sent {
+      if field.name == name { field.value == first_value(sent, name) }
+    }
   }
 
   if sent.count(field => field.name == name) > 1 {

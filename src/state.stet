@@ -85,6 +85,12 @@ pub fn State.trace(self, id: Str) -> Trace {
   trace
 }
 
+// Returns none past the trace's last batch, and fails if there's no such trace.
+pub fn State.batch(self, id: Str, position: Int) -> Batch? {
+  _ = @upload(id)
+  @batches.get((id, position))
+}
+
 pub fn State.run(self, trace_id: Str, number: Int) -> Run {
   @runs.get((trace_id, number)) else fail error.not_found("There's no such run.")
 }
