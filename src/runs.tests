@@ -161,13 +161,6 @@ test "a bad start is named and comes back as it was typed, and no run is saved" 
   })
 }
 
-test "a search ignores any starts that it's sent" {
-  with_server(() => {
-    search = "{saved(trace_a)}/smallest-{each("bursts", "rates")}"
-    expect get("{search}?{starting("0", "half")}").body == get("{search}?{link_a}&mode=blind").body
-  })
-}
-
 const usual = "{link_a}&mode=blind"
 
 test "a run that's sent a name that isn't a setting, or a field in its address, isn't saved" {

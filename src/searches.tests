@@ -1,6 +1,6 @@
 import tasks
 import server/scenarios { power_loss, start }
-import ./main { delete, get, post_run, rows_of, upload, with_server }
+import ./main { delete, get, post_run, problem_in, rows_of, upload, with_server }
 import ./marker { Mode }
 import ./trace { Color }
 
@@ -239,6 +239,42 @@ test "a search's form comes back as it was filled in, with an answer or a mistak
     no_mode = get("{trace}/smallest-rates?committed_burst=9&peak_burst=8")
     expect no_mode.status() == 400 and no_mode.contains("Choose color-blind or color-aware mode.")
     expect get("{trace}/smallest-bursts").status() == 400
+  })
+}
+
+const starts_refused = "Searches start with full buckets"
+const holds_when_full = "This answer holds for buckets that start full."
+
+test "a search that's sent a start is refused" {
+  with_server(() => {
+    trace = saved(trace_a)
+    rates = "committed_rate=4000000&peak_rate=8000000"
+    bursts = "committed_burst=4000&peak_burst=3500"
+    for (route, sent_start, given) in [
+      ("smallest-bursts", "committed_start=0", rates),
+      ("smallest-rates", "peak_start=3500", bursts),
+    ] {
+      refused = get("{trace}/{route}?{rates}&{bursts}&mode=blind&{sent_start}")
+      expect refused.status() == 400 and problem_in(refused).contains(starts_refused)
+      expect form_in(refused.body, "{trace}/{route}") == "{given}&mode=blind"
+      expect get("/traces/unknown/{route}?{given}&mode=blind&{sent_start}").status() == 404
+    }
+  })
+}
+
+test "an answer says that it holds for full buckets, even if no run is offered" {
+  with_server(() => {
+    trace = saved(trace_a)
+    bursts =
+      "{bursts_for(trace, 4_000_000, 8_000_000)}&committed_burst=1&committed_start=&peak_start="
+    expect rows_of(bursts)[1..]
+      == ["Committed 4,000,000 4,000 3 to 5 2,800,000", "Peak 8,000,000 3,500 3 to 5 2,800,000"]
+    rates = rates_for(trace, 1_000, 3_500)
+    expect rows_of(rates)[1].starts_with("Committed no rate is enough")
+    expect form_on(rates, "{trace}/runs") is none
+    for page in [get(bursts), get(rates)] {
+      expect page.status() == 200 and page.contains(holds_when_full)
+    }
   })
 }
 
