@@ -334,3 +334,38 @@ test "the offered run marks no packet down" (
     }
   })
 }
+
+table StartValue | text: Str | is_blank: Bool {
+  empty          | ""        | true
+  spaces         | "+%09"    | true
+  zero           | "0"       | false
+  low            | "999"     | false
+  full           | "4000"    | false
+  word           | "half"    | false
+}
+
+type Which = committed | peak
+type FewStarts = List<(Which, StartValue)> where it.size <= 3
+
+test "whatever starts a search is sent, it's refused or its answer holds for them" (
+  starts: FewStarts,
+  finds_bursts: Bool,
+  mode: Mode,
+) {
+  sent = starts.map(((bucket, value)) => "&{bucket.name}_start={value.text}").join("")
+  with_server(() => {
+    trace = saved(trace_a)
+    plain = if finds_bursts {
+      bursts_for(trace, 4_000_000, 8_000_000, mode.name)
+    } else {
+      rates_for(trace, 4_000, 3_500, mode.name)
+    }
+
+    reply = get("{plain}{sent}")
+    if starts.all(((_, value)) => value.is_blank) {
+      expect reply.body == get(plain).body and reply.contains(holds_when_full)
+    } else {
+      expect reply.status() == 400 and problem_in(reply).contains(starts_refused)
+    }
+  })
+}

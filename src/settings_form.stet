@@ -102,7 +102,25 @@ pub fn read_run(address: [Param], body: [Param]) -> Settings {
   filled_from(body).settings()
 }
 
+// Whether the answer to `question` holds for this field, or finds a value in its place.
+spec fn is_answered_by(question: Question, field: Param) -> Bool {
+  number = field.value.trim().to_int()
+  match field.name {
+    "committed_rate" => question.committed is not :rate(rate) or number == rate
+    "committed_burst" => question.committed is not :burst(burst) or number == burst
+    "peak_rate" => question.peak is not :rate(rate) or number == rate
+    "peak_burst" => question.peak is not :burst(burst) or number == burst
+    "mode" => field.value == question.mode.name
+    "committed_start" | "peak_start" => field.value.trim().is_empty()
+    else => false
+  }
+}
+
 pub fn read_search(sent: [Param], search: Search) -> Question {
+  claim if succeeds {
+    every field in sent { is_answered_by(result, field) }
+  }
+
   check_names(sent)
   given = match search {
     :bursts => ["committed_rate", "peak_rate", "mode"]
