@@ -69,7 +69,10 @@
   did.
 
 ### Searches for the smallest bursts or rates
-- A search starts with full buckets, and the run that it offers has both starts blank.
+- A search starts with full buckets, and the run that it offers has both starts blank. Every page with an
+  answer says that it holds for buckets that start full.
+- A search that's sent a start that isn't blank gets 400, with a message that says so. Only a name that isn't
+  a setting is reported ahead of that.
 - In color-blind mode, every packet *needs* both buckets. In color-aware mode, one that arrived yellow
   needs only the peak bucket, and a red one needs neither.
 - Each bucket gets its own answer: the smallest whole burst or rate at which it's never short of tokens,

@@ -32,8 +32,9 @@ isn't a setting gets 400, and so does any field in a run's address.
 
 A capture often begins on a link that's already busy, and full buckets flatter it. So a run can have a
 `committed_start` and a `peak_start`, which are the tokens that each bucket holds when the first packet
-arrives, from 0 to its burst. One that's blank or left out means full. The searches always start full.
-Once a run has been saved with a start, a release from before there were starts refuses to open the data.
+arrives, from 0 to its burst. One that's blank or left out means full. The searches always start full, and
+one that's sent a start that isn't blank gets 400. Once a run has been saved with a start, a release from
+before there were starts refuses to open the data.
 
 ## Traces
 
@@ -68,6 +69,8 @@ mode, every packet counts as having come green.
   settings are offered.
 - If the peak bucket starts full, with the rate and burst in the search's answer, no packet is marked down
   to red, whatever the committed settings are.
+- If a search is accepted, it has the mode and the given rates or bursts that were sent, and it was sent
+  no start that isn't blank, and no name that isn't a setting.
 - The deciding packets and the average loads in the answer are the ones that NOTES.md defines.
 
 It's only tested that a search finishes, that the offered settings are no higher than they have to be,
@@ -77,7 +80,7 @@ Saving:
 - If a file is accepted, each line that has more than blanks and a comment becomes one packet, in the
   file's order. Reading a line's fields, and refusing lines that end with just a CR, are only tested.
 - If a run's settings are accepted, every field of its form is a setting, and has the value that was sent.
-  Its address has no fields. Splitting a request into its fields is only tested.
+  Its address has no fields.
 - A trace's packets are read back just as they were saved, in the same order.
 - A run is saved with its settings, under the trace that it was worked out from. Its saved totals are the
   ones that RFC 2698's rules give, and so are those worked out again for its own page.
@@ -91,8 +94,8 @@ was saved or worked out, and that a delete takes only the trace that was named.
 ## What's tested, or checked as it runs
 
 These are only tested:
-- Reading a search's settings, the messages for mistakes, and all that the pages, charts and CSV show. The pages are tested as text,
-  and not in a browser.
+- Splitting a request into its fields, the messages for mistakes, and all that the pages, charts and CSV
+  show. The pages are tested as text, and not in a browser.
 - That a CSV is whole, or else falls short of its stated length. Its rows come from the same marker as a
   run's, but feeding it the stored packets a batch at a time is only tested.
 - That the original file downloads just as it was uploaded.

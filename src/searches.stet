@@ -33,6 +33,7 @@ fn show(request: Request, id: Str, search: Search) -> Response {
     <nav><a href="/traces/{id}">All runs of this trace</a></nav>
     {own_form}
     <h2>In {findings.mode.title} mode</h2>
+    <p>This answer holds for buckets that start full.</p>
     {bucket_table(findings)}
     {warning("committed", findings.committed)}{warning("peak", findings.peak)}
     {offered_run(id, findings)}

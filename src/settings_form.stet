@@ -61,9 +61,11 @@ fn first_value(sent: [Param], name: Str) -> Text {
 }
 
 pub fn is_setting(name: Str) -> Bool {
-  name is "committed_rate" | "committed_burst" | "peak_rate" | "peak_burst" | "mode"
-    | "committed_start" | "peak_start"
+  is_start(name)
+    or name is "committed_rate" | "committed_burst" | "peak_rate" | "peak_burst" | "mode"
 }
+
+fn is_start(name: Str) -> Bool { name is "committed_start" | "peak_start" }
 
 // Whether the field is a setting, and has the value that `settings` has for it.
 spec fn is_kept_in(settings: Settings, field: Param) -> Bool {
@@ -122,12 +124,18 @@ pub fn read_search(sent: [Param], search: Search) -> Question {
   }
 
   check_names(sent)
-  given = match search {
-    :bursts => ["committed_rate", "peak_rate", "mode"]
-    :rates => ["committed_burst", "peak_burst", "mode"]
+  if sent.any(field => is_start(field.name) and not field.value.trim().is_empty()) {
+    fail Mistake { message: "Searches start with full buckets, so leave both starts blank." }
   }
 
-  for name in given { check_sent_once(sent, name) }
+  (committed, peak) = match search {
+    :bursts => ("committed_rate", "peak_rate")
+    :rates => ("committed_burst", "peak_burst")
+  }
+
+  check_sent_once(sent, committed)
+  check_sent_once(sent, peak)
+  check_sent_once(sent, "mode")
   filled_from(sent).question(search)
 }
 
