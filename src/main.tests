@@ -17,7 +17,7 @@ pub fn post_form(path: Str, parts: [multipart.Part]) -> Reply {
     .call_with_bytes("POST", path, form.body)
 }
 
-pub fn upload(name: Str, contents: Str) -> Reply {
+pub fn upload(name: Str, contents: [u8]) -> Reply {
   post_form("/traces", [:file("trace", name, "text/plain", contents)])
 }
 
@@ -82,6 +82,39 @@ test "a bad upload is explained, and isn't saved" {
     expect upload("n".repeat(256), sample).status() == 400
     expect anonymous().post("/traces", "trace=0+64", :form).status() == 415
     expect get("/").body.contains("There are no traces here.")
+  })
+}
+
+fn as_utf16(text: Str, is_big_endian: Bool) -> List<u8> {
+  var bytes = List<u8>()
+  for char in text.chars {
+    unit = u16(Int(char))
+    if is_big_endian { bytes.put_be16(unit) } else { bytes.put_le16(unit) }
+  }
+
+  bytes
+}
+
+test "a UTF-16 trace is refused for its encoding, and the upload page names those that work" {
+  with_server(() => {
+    for mark in ["\u{feff}", ""] {
+      for ending in ["\r\n", "\n"] {
+        for is_big_endian in [false, true] {
+          text = "{mark}0 1500{ending}120000 64 yellow{ending}"
+          refused = upload("wide.txt", as_utf16(text, is_big_endian))
+          expect refused.status() == 400
+          expect problem_in(refused) == "The file isn&#39;t plain text. Save it as UTF-8 or ASCII."
+        }
+      }
+    }
+
+    expect get("/").contains("There are no traces here.") and get("/").contains("UTF-8 or ASCII")
+    for before in ["", "\u{feff}", "# a zero: \u{0}\n"] {
+      trace = upload("plain.txt", "{before}0 1500\n120000 64 yellow\n").header("location")
+      expect get(trace).contains("2 packets")
+    }
+
+    expect upload("mac.txt", "0 1500\r120000 64 yellow").contains("Line 1: it ends with just a CR")
   })
 }
 
