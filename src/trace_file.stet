@@ -46,6 +46,9 @@ pub fn parse(contents: [u8], packet_limit: Size = max_packets) -> Trace {
 
   claim if succeeds { 1 <= result.packets.size <= packet_limit }
 
+  // In a wide encoding or a binary file, what's found on a line isn't what its author sees there.
+  claim if fails :line(_, _) { not contents.has(0) }
+
   var trace = Trace(), number = 0
   for line in (contents.strip_prefix(byte_order_mark) else contents).split('\n') {
     number += 1

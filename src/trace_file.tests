@@ -92,3 +92,39 @@ test "whatever its comments and line endings, a file is refused or keeps every p
 
   expect trace.packets == packets
 }
+
+fn message_for(contents: [u8]) -> Text? {
+  _ = parse(contents, packet_limit: 3) catch invalid { return invalid.message() }
+  none
+}
+
+type Line = good | earlier | bad_size | bad_color | ends_with_cr | blank | comment
+type FewLines = List<Line> where it.size <= 6
+
+table text_of(line: Line) -> Str {
+  :good         => "5 64"
+  :earlier      => "4 64 red"
+  :bad_size     => "5 0"
+  :bad_color    => "5 64 blue"
+  :ends_with_cr => "5 64\r5 64"
+  :blank        => ""
+  :comment      => "# note"
+}
+
+test "a zero byte in any comment changes only the message for a bad line" (
+  lines: FewLines,
+  at: u8,
+) {
+  texts = lines.map(line => text_of(line))
+  split = at % (texts.size + 1)
+  plain = texts.join("\n")
+  with_zero = (texts[..split] + ["#\u{0}"] + texts[split..]).join("\n")
+  match message_for(plain) {
+    none => { expect parse(with_zero).packets == parse(plain).packets }
+    some("The trace has no packets.") => { expect parse(with_zero) fails :empty }
+    some(message) => {
+      expect message.starts_with("Line ")
+      expect message_for(with_zero) == "The file isn't plain text. Save it as UTF-8 or ASCII."
+    }
+  }
+}
