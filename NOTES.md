@@ -47,6 +47,9 @@
   are marked in the file's order.
 - A trace with a bad line, a time that goes back or no packets is refused whole, and the first bad line
   is named. Nothing is skipped or sorted. Blank lines, and anything after a #, are ignored.
+- If a file would be refused with a line's number, for any reason, and has a zero byte anywhere, the message
+  says instead that it isn't plain text, and to save it as UTF-8 or ASCII. A zero byte in a comment doesn't
+  get a file refused.
 - A trace is named after its file, in at most 255 characters. Each upload is a new trace, even of the
   same file with the same `idempotency-key` header. A run that's sent twice with one key is saved once.
 - A marked trace's CSV is refused as an upload, until it's cut down to the time, size and color, with no

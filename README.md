@@ -44,7 +44,8 @@ before there were starts refuses to open the data.
 
 Each line is a packet, and its fields are separated by spaces and tabs, or by commas. Times are whole
 numbers that never go down. A color is `green`, `yellow` or `red`. Lines end with LF or CR LF, and a file
-that separates them with just a CR is refused. A trace can have 1,000,000 packets and 32 MiB.
+that separates them with just a CR is refused. Save it as UTF-8 or ASCII, and not as UTF-16, which is what
+`>` writes in Windows PowerShell. A trace can have 1,000,000 packets and 32 MiB.
 
 ## What's proved
 
@@ -79,6 +80,7 @@ and which buckets get a warning.
 Saving:
 - If a file is accepted, each line that has more than blanks and a comment becomes one packet, in the
   file's order. Reading a line's fields, and refusing lines that end with just a CR, are only tested.
+- A refusal never blames a line of a file that has a zero byte, and only such a file is called not plain text.
 - If a run's settings are accepted, every field of its form is a setting, and has the value that was sent.
   Its address has no fields.
 - A trace's packets are read back just as they were saved, in the same order.

@@ -8,11 +8,12 @@ pub const max_packets = 1_000_000
 const byte_order_mark = "\u{feff}"
 
 pub type Fault = line_ending | fields | time | size | color | out_of_order | too_many_packets
-pub type Invalid = empty | line(number: Int, fault: Fault)
+pub type Invalid = empty | not_text | line(number: Int, fault: Fault)
 
 pub fn Invalid.message(self) -> Text {
   match self {
     :empty => "The trace has no packets."
+    :not_text => "The file isn't plain text. Save it as UTF-8 or ASCII."
     :line(number, fault) => "Line {number}: {fault.advice()}."
   }
 }
@@ -48,6 +49,7 @@ pub fn parse(contents: [u8], packet_limit: Size = max_packets) -> Trace {
 
   // In a wide encoding or a binary file, what's found on a line isn't what its author sees there.
   claim if fails :line(_, _) { not contents.has(0) }
+  claim if fails :not_text { contents.has(0) }
 
   var trace = Trace(), number = 0
   for line in (contents.strip_prefix(byte_order_mark) else contents).split('\n') {
@@ -55,19 +57,23 @@ pub fn parse(contents: [u8], packet_limit: Size = max_packets) -> Trace {
 
     // An editor shows a CR as the end of a line, so a comment that ran on past one could hide
     // packets.
-    if line.trim().has('\r') { fail Invalid.line(number, :line_ending) }
+    if line.trim().has('\r') { fail bad_line(contents, number, :line_ending) }
 
     (before_comment, _) = line.cut('#')
     text = before_comment.trim()
     if text.is_empty() { continue }
 
-    packet = parse_packet(text) catch fault { fail Invalid.line(number, fault) }
-    if trace.packets.size >= packet_limit { fail Invalid.line(number, :too_many_packets) }
-    if not trace.push(packet) { fail Invalid.line(number, :out_of_order) }
+    packet = parse_packet(text) catch fault { fail bad_line(contents, number, fault) }
+    if trace.packets.size >= packet_limit { fail bad_line(contents, number, :too_many_packets) }
+    if not trace.push(packet) { fail bad_line(contents, number, :out_of_order) }
   }
 
   if trace.packets.is_empty() { fail Invalid.empty }
   trace
+}
+
+fn bad_line(contents: [u8], number: Int, fault: Fault) -> Invalid {
+  if contents.has(0) { :not_text } else { :line(number, fault) }
 }
 
 // A line has one kind of separator. Otherwise "1,500 64" could be taken for three fields.

@@ -181,8 +181,8 @@ fn upload_form() -> Html {
     <label>Trace file <input type="file" name="trace" required></label>
     <button>Upload</button>
     </form>
-    <p>Write a line for each packet, in the order that they arrived. A trace can have
-    {trace_file.max_packets.with_commas()} packets, and {trace_file.max_bytes >> 20} MiB.</p>
+    <p>Write a line for each packet, in the order that they arrived, and save the file as UTF-8 or ASCII.
+    A trace can have {trace_file.max_packets.with_commas()} packets, and {trace_file.max_bytes >> 20} MiB.</p>
     <pre># time in nanoseconds, size in bytes, optional color
     0       1500
     120000  64    yellow</pre>
