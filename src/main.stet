@@ -29,7 +29,7 @@ fn add_routes(edit router: http.Router<()>) {
 fn main() { serve() }
 
 // HOSTS lists the names that the server answers to, and DATA is the folder for its data.
-fn serve() {
+fn serve(files: attachments.Options = traces.file_limits) {
   system.private_file_modes()  // so that this machine's other users can't read what it saves
   host = settings.host("HOST") else "127.0.0.1"
   port = settings.port("PORT") else 8080
@@ -37,7 +37,6 @@ fn serve() {
 
   // Check the settings first, since opening the data may upgrade it, and that can't be undone.
   http_config.validate(host)
-  files = attachments.Options { max_bytes_per_owner: traces.quota_bytes }
   with saved_state.Store = saved_state_disk.open(database, saved_state.Options { files }) {
     cores.each(config.core_count(port), _ => {
       http.serve(

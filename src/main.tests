@@ -447,3 +447,29 @@ test "a trace takes 1,000 runs, and only one of three callers gets the last" {
     expect run_in(other, "blind") == "{other}/runs/1"
   })
 }
+
+// It holds three traces, or 20 bytes, though its messages give the real limits.
+fn serve_small_bench() -> u8 {
+  serve(attachments.Options { max_bytes_per_owner: 20, max_files_per_owner: 3 }) catch _ {
+    return 1
+  }
+
+  0
+}
+
+fn has_upload_form_below_problem(reply: Reply) -> Bool {
+  reply.body.cut_text("role='alert'>").1?.contains(`<input type="file" name="trace"`) == true
+}
+
+test "a bench that's full of traces gives its limit, and a delete makes room" {
+  scenarios.run(serve_small_bench, () => {
+    oldest = upload("one.txt", "0 1").header("location")
+    for _ in 0..2 { expect upload("one.txt", "0 1").status() == 303 }
+    refused = upload("one.txt", "0 1")
+    expect refused.status() == 507 and not refused.contains("too_many_files")
+    expect problem_in(refused)
+      == "The bench holds at most 100,000 traces. Delete a trace to make room."
+    expect has_upload_form_below_problem(refused)
+    expect delete(oldest).status() == 303 and upload("one.txt", "0 1").status() == 303
+  })
+}

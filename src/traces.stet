@@ -18,7 +18,13 @@ const traces_per_page = 50
 
 // There are no accounts, so all uploads count against one quota.
 const quota_owner = "bench"
-pub const quota_bytes = 1 << 30
+const quota_bytes = 1 << 30
+const max_traces = 100_000
+
+pub const file_limits = attachments.Options {
+  max_bytes_per_owner: quota_bytes,
+  max_files_per_owner: max_traces,
+}
 
 // Room for the rest of a form that has the largest trace.
 const form_overhead = 65_536
