@@ -473,3 +473,33 @@ test "a bench that's full of traces gives its limit, and a delete makes room" {
     expect delete(oldest).status() == 303 and upload("one.txt", "0 1").status() == 303
   })
 }
+
+type Padding = Int where 0 <= it <= 12
+type BenchStep = upload(Padding) | delete_oldest
+type FewBenchSteps = List<BenchStep> where it.size <= 10
+
+test "whichever limit an upload meets, it's told that limit and how to make room" (
+  steps: FewBenchSteps,
+) {
+  scenarios.run(serve_small_bench, () => {
+    var kept = List<(Text, Size)>()
+    for step in steps {
+      :upload(padding) = step else {
+        if not kept.is_empty() { expect delete(kept.remove(0).0).status() == 303 }
+        continue
+      }
+
+      contents = "0 1{" ".repeat(padding)}"
+      reply = upload("one.txt", contents)
+      is_over_bytes = kept.sum(((_, size)) => size) + contents.size > 20
+      if not is_over_bytes and kept.size < 3 {
+        kept.push((reply.header("location"), contents.size))
+        continue
+      }
+
+      (status, limit) = if is_over_bytes { (403, "1 GiB") } else { (507, "100,000 traces") }
+      expect reply.status() == status and has_upload_form_below_problem(reply)
+      expect problem_in(reply).ends_with("{limit}. Delete a trace to make room.")
+    }
+  })
+}
