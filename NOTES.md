@@ -56,8 +56,8 @@
   heading.
 - A trace's runs are numbered from 1, and it can have 1,000. One more gets 409.
 - All uploaded files together can take 1 GiB, and an upload that doesn't fit gets 403. Deleting a trace
-  frees its share at once. There can be 100,000 traces, and one more gets 507, which says just
-  "too_many_files".
+  frees its share at once. There can be 100,000 traces, and one more gets 507. Either refusal gives its
+  limit and says to delete a trace, above the upload form.
 - The 1 GiB covers only the uploaded files. A trace's stored packets take about as much disk again. Runs
   are kept in memory and limited only per trace, so one caller can fill the server's memory with them, and
   then anyone's next run may get 507.

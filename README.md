@@ -103,7 +103,7 @@ These are only tested:
 - That the original file downloads just as it was uploaded.
 - The limits: a trace's size, 1,000 runs, four requests at once, and 1 GiB of files, which test/quota.sh
   fills on the built server. That script is skipped if the disk has less than 3 GB free. The limit of
-  100,000 traces is Stet's own, and isn't tested here.
+  100,000 traces is tested at 3, and in full by slow/full-bench.sh, which is run by hand.
 - Recovery from crashes and a full disk.
 
 test/largest.sh runs the largest trace through the built server, and checks its totals and every row of

@@ -1,5 +1,4 @@
 // The routes that upload, list, show and delete traces.
-import error
 import markup
 import multipart
 import streams
@@ -59,11 +58,14 @@ fn add(_: Anyone<NoLimit>, request: Request, form: multipart.Form) -> Response {
 
   heavy.in_turn(() => match request.compute(() => examine(sent.content)) {
     :valid(trace) => {
-      id = save(name, sent.content, trace) catch error.Error { code: "over_quota", .. } {
-        return refuse_upload(
-          403,
-          "All uploaded files together can take {quota_bytes >> 30} GiB. Delete a trace to make room.",
-        )
+      id = save(name, sent.content, trace) catch failure {
+        limit = match failure.code {
+          "over_quota" => "All uploaded files together can take {quota_bytes >> 30} GiB."
+          "too_many_files" => "The bench holds at most {max_traces.with_commas()} traces."
+          else => fail failure
+        }
+
+        return refuse_upload(failure.status, "{limit} Delete a trace to make room.")
       }
 
       http.redirect("/traces/{id}")
