@@ -123,6 +123,10 @@ pub fn read_search(sent: [Param], search: Search) -> Question {
     every field in sent { is_answered_by(result, field) }
   }
 
+  claim if succeeds {
+    [result.committed, result.peak].all(given => (given is :rate(..)) == (search == :bursts))
+  }
+
   check_names(sent)
   if sent.any(field => is_start(field.name) and not field.value.trim().is_empty()) {
     fail Mistake { message: "Searches start with full buckets, so leave both starts blank." }
