@@ -316,3 +316,13 @@ test "a run's settings have to be a form's text" {
     expect anonymous().post("{trace}/runs", usual, :text).header("location") == "{trace}/runs/1"
   })
 }
+
+test "a value that isn't UTF-8 is a mistake like any other in a multipart form" {
+  with_server(() => {
+    form = multipart.encode([:field("committed_rate", "~")])
+    refused = anonymous()
+      .with_header("content-type", form.content_type)
+      .call_with_bytes("POST", "{saved(trace_a)}/runs", form.body.replace("~", [0xff]))
+    expect refused.status() == 400 and problem_in(refused).starts_with("The committed rate must")
+  })
+}
