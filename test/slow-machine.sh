@@ -52,7 +52,7 @@ call 200 "$trace/smallest-rates?$settings"
 echo "0 1" >small.txt
 for _ in $(seq 50); do call 303 -F trace=@small.txt "$URL/traces"; done
 most_runs=$location
-curl -sS -d "$settings&committed_start=4500&peak_start=10000" "$most_runs/runs?try=[1-1000]" >/dev/null
+curl -sS -d "$settings&committed_start=4500&peak_start=10000" "$most_runs/runs#[1-1000]" >/dev/null
 call 200 "$URL/"
 call 200 "$most_runs"
 grep -q ">Run 1000<" reply
