@@ -13,8 +13,9 @@ give, or the smallest rates for given bursts, and offers a run with them.
 
 Then open http://127.0.0.1:8080. `HOST` and `PORT` change the address, `HOSTS` lists the names that it
 answers to, and `DATA` is the folder for its data (data/ by default). Give it at least 1 GB of memory.
-With less, or with a dozen at once, it may refuse some of the largest uploads. A download takes under 1 MB
-once it has begun, so downloads have no limit of their own, and slow ones don't hold up other requests.
+With less, or if more than six of the largest uploads come at once, it may refuse some of them. A download
+takes under 1 MB once it has begun, so downloads have no limit of their own, and slow ones don't hold up other
+requests. Deleting a trace breaks off any of its CSVs that are still being sent.
 
 **There are no accounts.** Anyone who can reach the server can see and delete any trace.
 
