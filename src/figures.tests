@@ -1,7 +1,7 @@
 // These tests read back the figures on the pages, for runs that have as little in common as they
 // can, so that one from the wrong run, bucket or color shows.
 import server/scenarios { wait }
-import ./main { get, post_run, rows_of, upload, with_server }
+import ./helpers { csv_of, get, post_run, rows_of, run_of, saved, upload, with_server }
 import ./marker { Mark, Settings }
 import ./trace { Color, Packet, Trace }
 
@@ -28,7 +28,7 @@ const four_runs: List<Text> = [
 
 // Returns the trace's path.
 fn with_four_runs() -> Text {
-  trace = upload("mixed.txt", mixed_trace).header("location")
+  trace = saved(mixed_trace)
   for form in four_runs { expect post_run(trace, form).status() == 303 }
   trace
 }
@@ -153,8 +153,8 @@ test "a run's page shows its settings, each under its own label" {
 
 test "the close-up of a page's packets is their own chart" {
   with_server(() => {
-    trace = upload("long.txt", "0 1000\n".repeat(200) + mixed_trace).header("location")
-    run = post_run(trace, four_runs[0]).header("location")
+    trace = saved("0 1000\n".repeat(200) + mixed_trace)
+    run = run_of(trace, four_runs[0])
 
     // The first 200 are too large to draw on either bucket, so the rest are marked as if alone.
     expect charts_on(get("{run}?from=201").body)[1]
@@ -194,12 +194,12 @@ test "every page shows the marks of what was sent" (
   marks = [first, second].map(settings => marker.mark(expected, settings))
 
   with_server(() => {
-    trace = upload("any.txt", lines.join("\n")).header("location")
-    runs = [first, second].map(settings => post_run(trace, form_for(settings)).header("location"))
+    trace = saved(lines.join("\n"))
+    runs = [first, second].map(settings => run_of(trace, form_for(settings)))
     compared = plain_rows("{trace}/compare?run=1&run=2").last_items(packets.size).list()
     for side, run in runs {
       shown = plain_rows(run)[6..].list()
-      downloaded = get("{run}/marked.csv").body.lines()[1..].map(line => "{line}")
+      downloaded = csv_of(run)
       expect shown.size == packets.size and downloaded.size == packets.size
       for at, Mark { color, found, left } in marks[side] {
         levels = "{found.committed},{left.committed},{found.peak},{left.peak}"

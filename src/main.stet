@@ -26,7 +26,7 @@ fn add_routes(edit router: http.Router<()>) {
 }
 
 // A test can only share the server's turns if it starts a function other than `main`.
-fn main() { serve() }
+pub fn main() { serve() }
 
 // HOSTS lists the names that the server answers to, and DATA is the folder for its data.
 fn serve(files: attachments.Options = traces.file_limits) {

@@ -1,56 +1,16 @@
 // These tests run the real server on a simulated network, disk and clock.
-import multipart
 import tasks
 import server/scenarios { Reply, anonymous, power_loss, start }
 import ./heavy
+import ./helpers {
+  get, post_delete, post_run, problem_in, rows_of, run_of, sample, saved, slow_link, upload,
+  with_server,
+}
 
 with scenarios
 
-pub fn with_server(scene: fn()) { scenarios.run(main, scene) }
-
-pub fn get(path: Str) -> Reply { anonymous().get(path) }
-
-pub fn post_form(path: Str, parts: [multipart.Part]) -> Reply {
-  form = multipart.encode(parts)
-  anonymous()
-    .with_header("content-type", form.content_type)
-    .call_with_bytes("POST", path, form.body)
-}
-
-pub fn upload(name: Str, contents: [u8]) -> Reply {
-  post_form("/traces", [:file("trace", name, "text/plain", contents)])
-}
-
-const sample = "0 100\n0 100 green\n0 100\n50000000 100 red\n100000000 100 yellow\n"
-
-// Returns the path of the new trace.
-fn upload_sample() -> Text { upload("sample.txt", sample).header("location") }
-
-// The committed bucket earns a byte each millisecond, and the peak bucket two.
-fn slow_link(mode: Str) -> Text {
-  "committed_rate=8000&committed_burst=100&peak_rate=16000&peak_burst=200&mode={mode}"
-}
-
-pub fn post_run(trace: Str, form: Str) -> Reply { anonymous().post("{trace}/runs", form, :form) }
-
-// Returns the path of the new run.
-fn run_in(trace: Str, mode: Str) -> Text { post_run(trace, slow_link(mode)).header("location") }
-
 fn searches_of(trace: Str) -> List<Text> {
   ["{trace}/smallest-bursts?{slow_link("blind")}", "{trace}/smallest-rates?{slow_link("blind")}"]
-}
-
-// Returns the text of each of a page's table rows, with a space between its cells.
-pub fn rows_of(path: Str) -> List<Text> {
-  get(path).body.split_text("<tr").list()[1..].map(row => {
-    texts = row.cut_text("</tr>").0.split('<').filter_map(piece => piece.cut('>').1)
-    texts.join(" ").words().list().join(" ")
-  })
-}
-
-// Returns the HTML of the message that says why a request was refused.
-pub fn problem_in(reply: Reply) -> Text {
-  (reply.body.cut_text("role='alert'>").1 else panic("no message")).cut_text("</p>").0
 }
 
 test "a new bench has no traces, and a wrong address gets a page" {
@@ -63,7 +23,7 @@ test "a new bench has no traces, and a wrong address gets a page" {
 
 test "an uploaded trace is listed, and outlasts a power failure" {
   with_server(() => {
-    trace = upload_sample()
+    trace = saved(sample)
     power_loss()
     start([])
     expect get("/").body.contains(trace)
@@ -110,7 +70,7 @@ test "a UTF-16 trace is refused for its encoding, and the upload page names thos
 
     expect get("/").contains("There are no traces here.") and get("/").contains("UTF-8 or ASCII")
     for before in ["", "\u{feff}", "# a zero: \u{0}\n"] {
-      trace = upload("plain.txt", "{before}0 1500\n120000 64 yellow\n").header("location")
+      trace = saved("{before}0 1500\n120000 64 yellow\n")
       expect get(trace).contains("2 packets")
     }
 
@@ -120,7 +80,7 @@ test "a UTF-16 trace is refused for its encoding, and the upload page names thos
 
 test "a file's name can't add markup to a page" {
   with_server(() => {
-    trace = upload("<script>.txt", sample).header("location")
+    trace = saved(sample, "<script>.txt")
     for page in [get("/"), get(trace)] {
       expect page.body.contains("&lt;script&gt;.txt") and not page.body.contains("<script>")
     }
@@ -129,8 +89,8 @@ test "a file's name can't add markup to a page" {
 
 test "older traces are on the next page" {
   with_server(() => {
-    oldest = upload_sample()
-    for _ in 0..50 { _ = upload_sample() }
+    oldest = saved(sample)
+    for _ in 0..50 { _ = saved(sample) }
     first_page = get("/").body
     expect not first_page.contains(oldest)
     cursor = first_page.split_text("/?cursor=").last()?.split('\'').first() else panic("no link")
@@ -140,9 +100,9 @@ test "older traces are on the next page" {
 
 test "a run is saved, and listed with its settings and counts" {
   with_server(() => {
-    trace = upload_sample()
-    expect run_in(trace, "blind") == "{trace}/runs/1"
-    expect run_in(trace, "aware") == "{trace}/runs/2"
+    trace = saved(sample)
+    expect run_of(trace, slow_link("blind")) == "{trace}/runs/1"
+    expect run_of(trace, slow_link("aware")) == "{trace}/runs/2"
     power_loss()
     start([])
     expect rows_of(trace)[1..] == [
@@ -155,7 +115,7 @@ test "a run is saved, and listed with its settings and counts" {
 
 test "bad settings come back as they were typed, and aren't saved" {
   with_server(() => {
-    trace = upload_sample()
+    trace = saved(sample)
     refused = post_run(trace, slow_link("aware").replace("16000", "7999"))
     expect refused.status() == 400 and refused.contains("can't be below the committed rate")
     expect refused.body.contains(`value="7999"`) and refused.body.contains("'aware' selected")
@@ -165,16 +125,16 @@ test "bad settings come back as they were typed, and aren't saved" {
 
 test "runs that are made at once get their own numbers" {
   with_server(() => {
-    trace = upload_sample()
-    paths = simulate(only: [], () => tasks.map_index(3, _ => run_in(trace, "blind")))
+    trace = saved(sample)
+    paths = simulate(only: [], () => tasks.map_index(3, _ => run_of(trace, slow_link("blind"))))
     expect paths.sorted() == [1, 2, 3].map(number => "{trace}/runs/{number}")
   })
 }
 
 test "a run's page has its totals, and each packet's color and levels" {
   with_server(() => {
-    trace = upload_sample()
-    rows = rows_of(run_in(trace, "aware"))
+    trace = saved(sample)
+    rows = rows_of(run_of(trace, slow_link("aware")))
     expect rows[1..5] == [
       "green 1 (20.0%) 100 (20.0%)",
       "yellow 2 (40.0%) 200 (40.0%)",
@@ -196,18 +156,18 @@ test "a run's page has its totals, and each packet's color and levels" {
 test "the same settings give the same colors, even after a restart" {
   with_server(() => {
     mode = each("blind", "aware")
-    trace = upload_sample()
-    first = rows_of(run_in(trace, mode))
+    trace = saved(sample)
+    first = rows_of(run_of(trace, slow_link(mode)))
     power_loss()
     start([])
-    expect rows_of(run_in(trace, mode)) == first
+    expect rows_of(run_of(trace, slow_link(mode))) == first
   })
 }
 
 test "a long run is shown a page at a time, and the buckets carry on across pages" {
   with_server(() => {
-    trace = upload("long.txt", "0 1\n".repeat(201)).header("location")
-    run = run_in(trace, "blind")
+    trace = saved("0 1\n".repeat(201))
+    run = run_of(trace, slow_link("blind"))
     expect rows_of(run).last() == "200 0 1 – yellow 0 0 1 0" and get(run).contains("'201'>Next")
     expect get(run).body.count("<svg") == 2  // the whole trace, and this page's packets
     expect rows_of("{run}?from=201")[6..] == ["201 0 1 – red 0 0 0 0"]
@@ -218,8 +178,8 @@ test "a long run is shown a page at a time, and the buckets carry on across page
 
 test "the marked trace downloads as CSV" {
   with_server(() => {
-    trace = upload_sample()
-    run = run_in(trace, "aware")
+    trace = saved(sample, "sample.txt")
+    run = run_of(trace, slow_link("aware"))
     expect get(run).contains("{run}/marked.csv")
     download = get("{run}/marked.csv")
     expect download.header("content-disposition").contains("sample.txt-run-1.csv")
@@ -237,8 +197,8 @@ test "the marked trace downloads as CSV" {
 
 test "several runs can be downloaded at once" {
   with_server(() => {
-    trace = upload_sample()
-    paths = ["blind", "aware", "blind"].map(mode => "{run_in(trace, mode)}/marked.csv")
+    trace = saved(sample)
+    paths = ["blind", "aware", "blind"].map(mode => "{run_of(trace, slow_link(mode))}/marked.csv")
     one_by_one = paths.map(path => get(path).body)
     expect simulate(only: [], () => tasks.map_index(3, i => get(paths[i]).body)) == one_by_one
   })
@@ -246,9 +206,9 @@ test "several runs can be downloaded at once" {
 
 // It fills more than one of the store's batches, and each of its packets finds a different level.
 fn run_of_long_trace() -> (Text, Text) {
-  trace = upload("long.txt", List.filled_by(4_100, i => "{i} 1").join("\n")).header("location")
+  trace = saved(List.filled_by(4_100, i => "{i} 1").join("\n"))
   settings = "committed_rate=0&committed_burst=5000&peak_rate=0&peak_burst=6000&mode=blind"
-  (trace, post_run(trace, settings).header("location"))
+  (trace, run_of(trace, settings))
 }
 
 fn is_whole_long_csv(reply: Reply) -> Bool {
@@ -269,7 +229,7 @@ test "a download that races a delete is whole, or doesn't look it" {
   with_server(() => {
     (trace, run) = run_of_long_trace()
     replies = simulate(only: [], () => tasks.map_index(2, i => {
-      if i == 0 { get("{run}/marked.csv") } else { delete(trace) }
+      if i == 0 { get("{run}/marked.csv") } else { post_delete(trace) }
     }))
 
     if replies[0].end is :status(status) { expect status == 404 or is_whole_long_csv(replies[0]) }
@@ -279,8 +239,8 @@ test "a download that races a delete is whole, or doesn't look it" {
 
 test "runs are compared side by side" {
   with_server(() => {
-    trace = upload_sample()
-    for mode in ["blind", "aware"] { _ = run_in(trace, mode) }
+    trace = saved(sample)
+    for mode in ["blind", "aware"] { _ = run_of(trace, slow_link(mode)) }
     expect get(trace).body.contains("{trace}/compare")
       and get(trace).body.contains(`name="run" value="2"`)
     comparison = "{trace}/compare?run=2&run=1"
@@ -303,8 +263,8 @@ test "runs are compared side by side" {
 
 test "a comparison needs two to eight of the trace's runs" {
   with_server(() => {
-    trace = upload_sample()
-    for _ in 0..9 { _ = run_in(trace, "blind") }
+    trace = saved(sample)
+    for _ in 0..9 { _ = run_of(trace, slow_link("blind")) }
     eight = List.filled_by(8, i => "run={i + 1}").join("&")
     expect get("{trace}/compare?{eight}&only_differences=true").contains("differ on 0 packets")
     for query in ["", "run=1", "run=1&run=1", "{eight}&run=9"] {
@@ -319,8 +279,8 @@ test "differences are shown a page at a time" {
   with_server(() => {
     // Only the even packets arrive red, and the gaps are long enough to fill both buckets.
     lines = List.filled_by(402, i => "{i}000000000 1 {if i % 2 == 1 { "red" } else { "" }}")
-    trace = upload("long.txt", lines.join("\n")).header("location")
-    for mode in ["blind", "aware"] { _ = run_in(trace, mode) }
+    trace = saved(lines.join("\n"))
+    for mode in ["blind", "aware"] { _ = run_of(trace, slow_link(mode)) }
     first = "{trace}/compare?run=1&run=2&only_differences=true"
     expect rows_of(first).last() == "400 399,000,000,000 1 red green red"
     expect get(first).contains("'402'>Next")
@@ -329,27 +289,25 @@ test "differences are shown a page at a time" {
   })
 }
 
-pub fn delete(trace: Str) -> Reply { anonymous().post("{trace}/delete", "", :form) }
-
 test "deleting a trace takes its runs with it, and leaves the others" {
   with_server(() => {
-    gone = upload_sample()
-    gone_run = run_in(gone, "blind")
-    kept_run = run_in(upload_sample(), "blind")
-    expect delete(gone).status() == 303
+    gone = saved(sample)
+    gone_run = run_of(gone, slow_link("blind"))
+    kept_run = run_of(saved(sample), slow_link("blind"))
+    expect post_delete(gone).status() == 303
     for path in [gone, "{gone}/original", gone_run, "{gone_run}/marked.csv"] {
       expect get(path).status() == 404
     }
 
-    expect delete(gone).status() == 404 and get(kept_run).status() == 200
+    expect post_delete(gone).status() == 404 and get(kept_run).status() == 200
   })
 }
 
 test "a run that races a delete is either refused, or deleted with the trace" {
   with_server(() => {
-    trace = upload_sample()
+    trace = saved(sample)
     statuses = simulate(only: [], () => tasks.map_index(2, i => {
-      (if i == 0 { delete(trace) } else { post_run(trace, slow_link("blind")) }).status()
+      (if i == 0 { post_delete(trace) } else { post_run(trace, slow_link("blind")) }).status()
     }))
 
     expect statuses[0] == 303 and statuses[1] is 303 | 404
@@ -359,7 +317,7 @@ test "a run that races a delete is either refused, or deleted with the trace" {
 
 test "another site's form can't delete a trace" {
   with_server(() => {
-    trace = upload_sample()
+    trace = saved(sample)
     var visitor = anonymous().with_cookies()
     expect visitor.post_cross_site("{trace}/delete", "").status() == 403
     expect get(trace).status() == 200
@@ -376,14 +334,14 @@ test "whatever fails during an upload, a trace that's listed is whole" {
     if reply.end is :status(303) { expect listed == [reply.header("location")] }
     for trace in listed {
       expect get("{trace}/original").body == sample
-      expect rows_of(run_in(trace, "blind")).has("Total 5 500")
+      expect rows_of(run_of(trace, slow_link("blind"))).has("Total 5 500")
     }
   })
 }
 
 test "whatever fails during a run, a retry saves it just once" {
   with_server(() => {
-    trace = upload_sample()
+    trace = saved(sample)
     client = anonymous().with_header("idempotency-key", "key")
     _ = simulate(() => client.post("{trace}/runs", slow_link("blind"), :form))
     expect client.post("{trace}/runs", slow_link("blind"), :form).header("location")
@@ -405,8 +363,8 @@ fn serve_with_shared_turns() -> u8 {
 
 test "while four requests work on traces, each other one waits 30 s and gets 503" {
   scenarios.run(serve_with_shared_turns, () => {
-    trace = upload_sample()
-    for mode in ["blind", "aware"] { _ = run_in(trace, mode) }
+    trace = saved(sample)
+    for mode in ["blind", "aware"] { _ = run_of(trace, slow_link(mode)) }
     pages = ["runs/1", "runs/1/marked.csv", "compare?run=1&run=2"].map(page => "{trace}/{page}")
       + searches_of(trace)
     holding_turns(3, () => { expect pages.all(page => get(page).status() == 200) })
@@ -427,15 +385,19 @@ test "while four requests work on traces, each other one waits 30 s and gets 503
     })
 
     // The refused writes saved nothing, and the turns are free again.
-    expect not get("/").contains("refused.txt") and run_in(trace, "blind") == "{trace}/runs/3"
+    expect not get("/").contains("refused.txt")
+      and run_of(trace, slow_link("blind")) == "{trace}/runs/3"
     expect pages.all(page => get(page).status() == 200)
   })
 }
 
 test "a trace takes 1,000 runs, and only one of three callers gets the last" {
   with_server(() => {
-    trace = upload_sample()
-    for number in 1..1_000 { expect run_in(trace, "blind") == "{trace}/runs/{number}" }
+    trace = saved(sample)
+    for number in 1..1_000 {
+      expect run_of(trace, slow_link("blind")) == "{trace}/runs/{number}"
+    }
+
     replies = tasks.map_index(3, _ => post_run(trace, slow_link("aware")))
     expect replies.map(reply => reply.status()).sorted() == [303, 409, 409]
     expect replies.any(reply => reply.contains("A trace can have at most 1000 runs."))
@@ -443,8 +405,8 @@ test "a trace takes 1,000 runs, and only one of three callers gets the last" {
     expect searches_of(trace).all(page => get(page).status() == 200)
     expect rows_of(trace)[1..].size == 1_000
 
-    other = upload_sample()
-    expect run_in(other, "blind") == "{other}/runs/1"
+    other = saved(sample)
+    expect run_of(other, slow_link("blind")) == "{other}/runs/1"
   })
 }
 
@@ -463,14 +425,14 @@ fn has_upload_form_below_problem(reply: Reply) -> Bool {
 
 test "a bench that's full of traces gives its limit, and a delete makes room" {
   scenarios.run(serve_small_bench, () => {
-    oldest = upload("one.txt", "0 1").header("location")
+    oldest = saved("0 1")
     for _ in 0..2 { expect upload("one.txt", "0 1").status() == 303 }
     refused = upload("one.txt", "0 1")
     expect refused.status() == 507 and not refused.contains("too_many_files")
     expect problem_in(refused)
       == "The bench holds at most 100,000 traces. Delete a trace to make room."
     expect has_upload_form_below_problem(refused)
-    expect delete(oldest).status() == 303 and upload("one.txt", "0 1").status() == 303
+    expect post_delete(oldest).status() == 303 and upload("one.txt", "0 1").status() == 303
   })
 }
 
@@ -485,7 +447,7 @@ test "whichever limit an upload meets, it's told that limit and how to make room
     var kept = List<(Text, Size)>()
     for step in steps {
       :upload(padding) = step else {
-        if not kept.is_empty() { expect delete(kept.remove(0).0).status() == 303 }
+        if not kept.is_empty() { expect post_delete(kept.remove(0).0).status() == 303 }
         continue
       }
 

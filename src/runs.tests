@@ -2,8 +2,10 @@
 import multipart
 import url
 import server/scenarios { anonymous, power_loss, start }
-import ./main { get, post_form, post_run, problem_in, rows_of, with_server }
-import ./searches { colors_from, form_in, form_on, saved, trace_a }
+import ./helpers {
+  colors_of, csv_of, form_in, form_on, get, post_form, post_run, problem_in, rows_of, run_of, saved,
+  trace_a, with_server,
+}
 
 with scenarios
 
@@ -11,13 +13,6 @@ const link_a = "committed_rate=4000000&committed_burst=4000&peak_rate=8000000&pe
 
 fn starting(committed: Str, peak: Str, link: Str = link_a, mode: Str = "blind") -> Text {
   "{link}&committed_start={committed}&peak_start={peak}&mode={mode}"
-}
-
-// Returns the new run's path.
-fn run_of(trace: Str, form: Str) -> Text { post_run(trace, form).header("location") }
-
-fn csv_of(run: Str) -> List<Text> {
-  get("{run}/marked.csv").body.lines()[1..].map(line => "{line}")
 }
 
 // Each packet's color, and the committed and peak tokens that it found.
@@ -28,15 +23,13 @@ fn findings_of(run: Str) -> List<Text> {
   })
 }
 
-fn colors_of(run: Str) -> List<Text> { findings_of(run).map(found => "{found.cut(' ').0}") }
-
 test "starts that are left out, blank or equal to the bursts give the same run" {
   with_server(() => {
     trace = saved(trace_a)
     forms = ["{link_a}&mode=blind", starting("", ""), starting("4000", "3500")]
     runs = forms.map(form => run_of(trace, form))
     expect runs.all(run => csv_of(run) == csv_of(runs[0]))
-    expect colors_of(runs[0]) == List.filled(7, "green")
+    expect colors_of(runs[0]) == "green green green green green green green"
     expect runs.map(run => form_on(run, "{trace}/runs") else "") == [forms[1], forms[1], forms[2]]
     expect rows_of(trace)[1..] == [
       "Run 3 color-blind 4,000,000 4,000 8,000,000 3,500 4,000 3,500 7 0 0",
@@ -51,7 +44,7 @@ test "a committed bucket that starts empty makes the first packets yellow" {
     trace = saved(trace_a)
     run = run_of(trace, starting("0", ""))
     expect findings_of(run)[..2] == ["yellow 0 3500", "yellow 500 3500"]
-    expect colors_of(run)[2..] == List.filled(5, "green")
+    expect colors_of(run) == "yellow yellow green green green green green"
     expect form_on(run, "{trace}/runs") == starting("0", "")
     expect form_on(trace, "{trace}/runs")?.contains("&committed_start=&peak_start=&") == true
   })
@@ -104,15 +97,17 @@ test "a run whose buckets both start empty is the same after a restart" {
 test "a peak start that's one byte short of the first packet makes it red" {
   with_server(() => {
     trace = saved(trace_a)
-    expect colors_from(trace, starting("", "999")) == "red green green green green green green"
-    expect colors_from(trace, starting("", "1000")) == "green green green green green green green"
+    expect colors_of(run_of(trace, starting("", "999")))
+      == "red green green green green green green"
+    expect colors_of(run_of(trace, starting("", "1000")))
+      == "green green green green green green green"
   })
 }
 
 test "starts apply in color-aware mode" {
   with_server(() => {
     run = run_of(saved(trace_a), starting("1200", "1000", mode: "aware"))
-    expect colors_of(run).join(" ") == "green yellow green yellow red green green"
+    expect colors_of(run) == "green yellow green yellow red green green"
     expect findings_of(run)[1] == "yellow 700 1000"
   })
 }
@@ -130,11 +125,10 @@ test "a full bucket hides a steady stream's excess, and a low start shows it" {
   with_server(() => {
     trace = saved(List.filled_by(1_000, i => "{i * 1_000_000} 1500").join("\n"))
     link = "committed_rate=10000000&committed_burst=312500&peak_rate=20000000&peak_burst=625000"
-    expect colors_of(run_of(trace, "{link}&mode=blind")) == List.filled(1_000, "green")
+    expect colors_of(run_of(trace, "{link}&mode=blind")) == List.filled(1_000, "green").join(" ")
     colors = colors_of(run_of(trace, starting("2000", "", link)))
-    expect colors.count(color => color == "green") == 833
-    expect colors.count(color => color == "yellow") == 167
-    expect colors[..4].join(" ") == "green green green yellow"
+    expect colors.count("green") == 833 and colors.count("yellow") == 167
+    expect colors.starts_with("green green green yellow")
   })
 }
 
@@ -180,7 +174,7 @@ test "a run that's sent a name that isn't a setting, or a field in its address, 
     expect get(trace).contains("hasn't been run yet")
     run = run_of(trace, "{usual}&committed_start=0")
     expect run == "{trace}/runs/1"
-    expect colors_of(run).join(" ") == "yellow yellow green green green green green"
+    expect colors_of(run) == "yellow yellow green green green green green"
   })
 }
 

@@ -1,23 +1,13 @@
 import tasks
 import server/scenarios { power_loss, start }
-import ./main { delete, get, post_run, problem_in, rows_of, upload, with_server }
+import ./helpers {
+  colors_of, form_in, form_on, get, post_delete, problem_in, rows_of, run_of, saved, trace_a,
+  with_server,
+}
 import ./marker { Mode }
 import ./trace { Color }
 
 with scenarios
-
-pub const trace_a = """
-  0        1000
-  1000000  1000
-  10000000 1500
-  10500000 1500 yellow
-  11000000 1500 red
-  12000000 500
-  20000000 1000
-  """
-
-// Returns the trace's path.
-pub fn saved(contents: Str) -> Text { upload("link.txt", contents).header("location") }
 
 fn bursts_for(trace: Str, committed_rate: Int, peak_rate: Int, mode: Str = "blind") -> Text {
   "{trace}/smallest-bursts?committed_rate={committed_rate}&peak_rate={peak_rate}&mode={mode}"
@@ -27,30 +17,9 @@ fn rates_for(trace: Str, committed_burst: Int, peak_burst: Int, mode: Str = "bli
   "{trace}/smallest-rates?committed_burst={committed_burst}&peak_burst={peak_burst}&mode={mode}"
 }
 
-// Returns what a browser would send from the page's form for `action`, or none if there's no such
-// form.
-pub fn form_on(page: Str, action: Str) -> Text? { form_in(get(page).body, action) }
-
-pub fn form_in(html: Str, action: Str) -> Text? {
-  form = (try html.cut_text("action=\"{action}\">").1).cut_text("</form>").0
-  numbers = form.cut_text("<select").0.split_text(` name="`).list()[1..].map(input => {
-    "{input.cut('"').0}={(input.cut_text(`value="`).1 else "").cut('"').0}"
-  })
-
-  (before, after) = form.cut_text("' selected")
-  mode = if after is none { "" } else { before.cut_last('\'').1 else "" }
-  "{numbers.join("&")}&mode={mode}"
-}
-
 fn offer_on(page: Str, trace: Str) -> Text { form_on(page, "{trace}/runs") else panic("no offer") }
 
 const raised = "The peak rate was raised to match the committed rate"
-
-// Makes a run, and returns its packets' colors.
-pub fn colors_from(trace: Str, form: Str) -> Text {
-  run = post_run(trace, form).header("location")
-  get("{run}/marked.csv").body.lines()[1..].map(line => "{line.split(',').list()[4]}").join(" ")
-}
 
 // The buckets that the page warns about.
 fn warned_on(page: Str) -> List<Text> {
@@ -96,12 +65,12 @@ test "the smallest bursts in color-blind mode" {
     expect offer
       == "committed_rate=4000000&committed_burst=4000&peak_rate=8000000&peak_burst=3500&committed_start=&peak_start=&mode=blind"
     expect not get(page).contains(raised)
-    expect colors_from(trace, offer) == "green green green green green green green"
+    expect colors_of(run_of(trace, offer)) == "green green green green green green green"
     expect rows_of(trace)[1..]
       == ["Run 1 color-blind 4,000,000 4,000 8,000,000 3,500 full full 7 0 0"]
-    expect colors_from(trace, offer.replace("burst=4000", "burst=3999"))
+    expect colors_of(run_of(trace, offer.replace("burst=4000", "burst=3999")))
       == "green green green green yellow green green"
-    expect colors_from(trace, offer.replace("burst=3500", "burst=3499"))
+    expect colors_of(run_of(trace, offer.replace("burst=3500", "burst=3499")))
       == "green green green green red green green"
   })
 }
@@ -113,7 +82,8 @@ test "the smallest bursts in color-aware mode" {
     expect rows_of(page)[1..]
       == ["Committed 4,000,000 1,500 1 to 2 1,600,000", "Peak 8,000,000 2,500 3 to 4 2,200,000"]
     expect get(page).contains("In color-aware mode")
-    expect colors_from(trace, offer_on(page, trace)) == "green green green yellow red green green"
+    expect colors_of(run_of(trace, offer_on(page, trace)))
+      == "green green green yellow red green green"
   })
 }
 
@@ -280,7 +250,7 @@ test "an answer says that it holds for full buckets, even if no run is offered" 
 
 test "a setting or a file's name can't add markup to a search's page" {
   with_server(() => {
-    trace = upload("<script>.txt", trace_a).header("location")
+    trace = saved(trace_a, "<script>.txt")
     for page in [rates_for(trace, 1, 1), "{trace}/smallest-rates?peak_burst=%22%3E%3Cscript%3E"] {
       expect get(page).body.contains("&lt;script&gt;.txt")
         and not get(page).body.contains("<script>")
@@ -294,7 +264,7 @@ test "a search that races a delete gets its answer or 404, and later ones get 40
     pages = [bursts_for(trace, 1, 2), rates_for(trace, 3_000, 4_000)]
     alone = pages.map(page => get(page).body)
     replies = simulate(only: [], () => tasks.map_index(3, i => {
-      if i == 2 { delete(trace) } else { get(pages[i]) }
+      if i == 2 { post_delete(trace) } else { get(pages[i]) }
     }))
 
     expect replies[2].status() == 303
@@ -330,7 +300,7 @@ test "the offered run marks no packet down" (
       bursts_for(trace, committed, committed + peak, mode.name),
       rates_for(trace, largest + committed, largest + peak, mode.name),
     ] {
-      expect colors_from(trace, offer_on(page, trace)) == colors.join(" ")
+      expect colors_of(run_of(trace, offer_on(page, trace))) == colors.join(" ")
     }
   })
 }

@@ -1,0 +1,94 @@
+// What the tests of several subjects share. A helper that only one subject needs is beside its
+// tests.
+import multipart
+import server/scenarios { Reply, anonymous }
+import ./main
+
+// Runs the real server on a simulated network, disk and clock.
+pub fn with_server(scene: fn()) { scenarios.run(main.main, scene) }
+
+// Traces and settings
+
+pub const sample = "0 100\n0 100 green\n0 100\n50000000 100 red\n100000000 100 yellow\n"
+
+// The committed bucket earns a byte each millisecond, and the peak bucket two.
+pub fn slow_link(mode: Str) -> Text {
+  "committed_rate=8000&committed_burst=100&peak_rate=16000&peak_burst=200&mode={mode}"
+}
+
+pub const trace_a = """
+  0        1000
+  1000000  1000
+  10000000 1500
+  10500000 1500 yellow
+  11000000 1500 red
+  12000000 500
+  20000000 1000
+  """
+
+// Requests
+
+pub fn get(path: Str) -> Reply { anonymous().get(path) }
+
+pub fn post_form(path: Str, parts: [multipart.Part]) -> Reply {
+  form = multipart.encode(parts)
+  anonymous()
+    .with_header("content-type", form.content_type)
+    .call_with_bytes("POST", path, form.body)
+}
+
+pub fn upload(name: Str, contents: [u8]) -> Reply {
+  post_form("/traces", [:file("trace", name, "text/plain", contents)])
+}
+
+// Uploads a trace, and returns its path.
+pub fn saved(contents: Str, name: Str = "link.txt") -> Text {
+  upload(name, contents).header("location")
+}
+
+pub fn post_run(trace: Str, form: Str) -> Reply { anonymous().post("{trace}/runs", form, :form) }
+
+// Makes a run, and returns its path.
+pub fn run_of(trace: Str, form: Str) -> Text { post_run(trace, form).header("location") }
+
+pub fn post_delete(trace: Str) -> Reply { anonymous().post("{trace}/delete", "", :form) }
+
+// Reading the replies
+
+// Returns the text of each of a page's table rows, with a space between its cells.
+pub fn rows_of(path: Str) -> List<Text> {
+  get(path).body.split_text("<tr").list()[1..].map(row => {
+    texts = row.cut_text("</tr>").0.split('<').filter_map(piece => piece.cut('>').1)
+    texts.join(" ").words().list().join(" ")
+  })
+}
+
+// Returns the HTML of the message that says why a request was refused.
+pub fn problem_in(reply: Reply) -> Text {
+  (reply.body.cut_text("role='alert'>").1 else panic("no message")).cut_text("</p>").0
+}
+
+// Returns what a browser would send from the page's form for `action`, or none if there's no such
+// form.
+pub fn form_on(page: Str, action: Str) -> Text? { form_in(get(page).body, action) }
+
+pub fn form_in(html: Str, action: Str) -> Text? {
+  form = (try html.cut_text("action=\"{action}\">").1).cut_text("</form>").0
+  numbers = form.cut_text("<select").0.split_text(` name="`).list()[1..].map(input => {
+    "{input.cut('"').0}={(input.cut_text(`value="`).1 else "").cut('"').0}"
+  })
+
+  (before, after) = form.cut_text("' selected")
+  mode = if after is none { "" } else { before.cut_last('\'').1 else "" }
+  "{numbers.join("&")}&mode={mode}"
+}
+
+// Returns the rows of a run's CSV, without its heading.
+pub fn csv_of(run: Str) -> List<Text> {
+  get("{run}/marked.csv").body.lines()[1..].map(line => "{line}")
+}
+
+// Returns the colors in a run's CSV, with spaces between them.
+pub fn colors_of(run: Str) -> Text {
+  csv_of(run).map(line => "{line.split(',').list()[4]}").join(" ")
+}
