@@ -1,7 +1,5 @@
+import ./helpers { by_time, ms, trace_of }
 import ./marker
-import ./trace { Trace }
-
-const ms = 1_000_000
 
 // Each bucket earns a byte a millisecond. The committed one holds a byte for each pixel.
 const settings = Settings {
@@ -13,9 +11,7 @@ const settings = Settings {
 }
 
 fn chart_of(packets: [Packet], chosen: Settings = settings) -> Text {
-  var trace = Trace()
-  for packet in packets { expect trace.push(packet) }
-  draw(packets, marker.mark(trace, chosen), chosen).into_text()
+  draw(packets, marker.mark(trace_of(packets), chosen), chosen).into_text()
 }
 
 test "a level drops at a packet, climbs until it's full, and then stays flat" {
@@ -34,7 +30,7 @@ test "a long trace makes a small chart, which still shows one red packet and one
 }
 
 test "any trace can be drawn" (first: Packet, others: List<Packet>, chosen: Settings) {
-  packets = (others + [first]).sorted_by(packet => packet.time)
+  packets = by_time(others + [first])
   expect chart_of(packets, chosen).count("<polyline") == 2
 }
 

@@ -1,9 +1,11 @@
 // These tests read back the figures on the pages, for runs that have as little in common as they
 // can, so that one from the wrong run, bucket or color shows.
 import server/scenarios { wait }
-import ./helpers { csv_of, get, post_run, rows_of, run_of, saved, upload, with_server }
+import ./helpers {
+  by_time, csv_of, get, post_run, rows_of, run_of, saved, trace_of, upload, with_server,
+}
 import ./marker { Mark, Settings }
-import ./trace { Color, Packet, Trace }
+import ./trace { Color, Packet }
 
 with scenarios
 
@@ -187,11 +189,9 @@ test "every page shows the marks of what was sent" (
   first: Settings,
   second: Settings,
 ) {
-  packets = sent.sorted_by(packet => packet.time)
-  var expected = Trace()
-  for packet in packets { expect expected.push(packet) }
+  packets = by_time(sent)
   lines = packets.map(packet => "{packet.time},{packet.size},{packet.incoming?.name else ""}")
-  marks = [first, second].map(settings => marker.mark(expected, settings))
+  marks = [first, second].map(settings => marker.mark(trace_of(packets), settings))
 
   with_server(() => {
     trace = saved(lines.join("\n"))

@@ -3,11 +3,25 @@
 import multipart
 import server/scenarios { Reply, anonymous }
 import ./main
+import ./trace { Packet, Trace }
 
 // Runs the real server on a simulated network, disk and clock.
 pub fn with_server(scene: fn()) { scenarios.run(main.main, scene) }
 
 // Traces and settings
+
+pub const ms = 1_000_000
+
+// Small numbers make ties, and keep the buckets near the sizes of the packets.
+pub type Small = Int where 0 <= it <= 12
+
+pub fn by_time(packets: [Packet]) -> List<Packet> { packets.sorted_by(packet => packet.time) }
+
+pub fn trace_of(packets: [Packet]) -> Trace {
+  var trace = Trace()
+  for packet in packets { expect trace.push(packet) }
+  trace
+}
 
 pub const sample = "0 100\n0 100 green\n0 100\n50000000 100 red\n100000000 100 yellow\n"
 

@@ -1,14 +1,8 @@
-const ms = 1_000_000
+import ./helpers { Small, ms, trace_of }
 
 // The committed bucket earns a byte each millisecond, and the peak bucket two.
-fn slow_link(mode: Mode) -> Settings {
+fn slow_settings(mode: Mode) -> Settings {
   Settings { committed_rate: 8_000, committed_burst: 100, peak_rate: 16_000, peak_burst: 200, mode }
-}
-
-fn trace_of(packets: [Packet]) -> Trace {
-  var trace = Trace()
-  for packet in packets { expect trace.push(packet) }
-  trace
 }
 
 fn colors(packets: [Packet], settings: Settings) -> List<Color> {
@@ -17,7 +11,7 @@ fn colors(packets: [Packet], settings: Settings) -> List<Color> {
 
 test "green draws on both buckets, yellow on the peak one, and red on neither" {
   packets = [0, 0, 0, 50 * ms, 100 * ms].map(time => Packet { time, size: 100 })
-  marks = mark(trace_of(packets), slow_link(:blind))
+  marks = mark(trace_of(packets), slow_settings(:blind))
   expect marks.map(each => each.color) == [:green, :yellow, :red, :yellow, :green]
   expect marks.map(each => (each.found.committed, each.found.peak))
     == [(100, 200), (0, 100), (0, 0), (50, 100), (100, 100)]
@@ -32,7 +26,7 @@ test "green draws on both buckets, yellow on the peak one, and red on neither" {
 
 test "each color's bytes are those of its own packets" {
   packets = [70, 20, 45, 300, 11, 9].map(size => Packet { time: 0, size })
-  marks = mark(trace_of(packets), slow_link(:blind))
+  marks = mark(trace_of(packets), slow_settings(:blind))
   expect marks.map(each => each.color) == [:green, :green, :yellow, :red, :yellow, :green]
   expect add_up(packets, marks) == Totals {
     green: Tally { packets: 3, bytes: 99 },
@@ -44,31 +38,31 @@ test "each color's bytes are those of its own packets" {
 test "only color-aware mode looks at the incoming color" {
   incoming_colors: List<Color?> = [:red, :yellow, :green, none]
   packets = incoming_colors.map(incoming => Packet { time: 0, size: 10, incoming })
-  expect colors(packets, slow_link(:aware)) == [:red, :yellow, :green, :green]
-  expect colors(packets, slow_link(:blind)) == [:green, :green, :green, :green]
+  expect colors(packets, slow_settings(:aware)) == [:red, :yellow, :green, :green]
+  expect colors(packets, slow_settings(:blind)) == [:green, :green, :green, :green]
 }
 
 test "a packet that doesn't fit the peak bucket is red, even if it fits the committed one" {
-  settings = Settings { ..slow_link(each(Mode.all)), peak_burst: 50 }
+  settings = Settings { ..slow_settings(each(Mode.all)), peak_burst: 50 }
   expect colors([Packet { time: 0, size: 51 }], settings) == [:red]
 }
 
 test "the longest gap and an empty trace are marked like any other" {
   packets = [0, Int.max_value(), Int.max_value()].map(time => Packet { time, size: 100 })
-  expect colors(packets, slow_link(:blind)) == [:green, :green, :yellow]
-  expect colors([], slow_link(:blind)).is_empty()
+  expect colors(packets, slow_settings(:blind)) == [:green, :green, :yellow]
+  expect colors([], slow_settings(:blind)).is_empty()
 }
 
 test "the first packet finds each bucket's own start, however late it arrives" {
   (committed_start, peak_start) =
     (each(none, some(0), some(99), some(100)), each(none, some(0), some(7), some(200)))
-  settings = Settings { ..slow_link(each(Mode.all)), committed_start, peak_start }
+  settings = Settings { ..slow_settings(each(Mode.all)), committed_start, peak_start }
   marks = mark(trace_of([Packet { time: each(0, Int.max_value()), size: 1 }]), settings)
   expect marks[0].found == Levels { committed: committed_start else 100, peak: peak_start else 200 }
 }
 
 test "a bucket that starts empty carries no fraction, and still fills to its burst" {
-  settings = Settings { ..slow_link(:blind), committed_start: 0, peak_start: 0 }
+  settings = Settings { ..slow_settings(:blind), committed_start: 0, peak_start: 0 }
   packets = [1, ms, ms + 1, 1_000 * ms].map(time => Packet { time, size: 1_000 })
   expect mark(trace_of(packets), settings).map(each => (each.found.committed, each.found.peak))
     == [(0, 0), (0, 1), (1, 2), (100, 200)]
@@ -105,9 +99,6 @@ fn colors_by_ticking(packets: [Packet], settings: Settings) -> List<Color> {
 
   marked
 }
-
-// Small numbers keep the buckets near the sizes of the packets.
-type Small = Int where 0 <= it <= 12
 
 data Link {
   committed_gigabits: Small,

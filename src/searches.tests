@@ -1,7 +1,7 @@
 import tasks
 import server/scenarios { power_loss, start }
 import ./helpers {
-  colors_of, form_in, form_on, get, post_delete, problem_in, rows_of, run_of, saved, trace_a,
+  Small, colors_of, form_in, form_on, get, post_delete, problem_in, rows_of, run_of, saved, trace_a,
   with_server,
 }
 import ./marker { Mode }
@@ -277,7 +277,6 @@ test "a search that races a delete gets its answer or 404, and later ones get 40
   })
 }
 
-type Small = Int where 0 <= it <= 12
 type FewArrivals = List<(Small, Small, Color?)> where 1 <= it.size <= 12
 
 test "the offered run marks no packet down" (

@@ -1,5 +1,6 @@
 // Each test breaks a rule in `State.rules` on purpose, so that it's noticed if one is weakened.
 import server/attachments { fake_file }
+import ./helpers { by_time, trace_of }
 import ./marker { Tally }
 import ./trace { PacketBytes }
 
@@ -84,23 +85,17 @@ test "a trace's packets read back in order, however they fall into batches" {
   expect state.trace("s").packets == trace.packets
 }
 
-fn trace_of(packets: [Packet]) -> Trace {
-  var trace = Trace()
-  for packet in packets.sorted_by(packet => packet.time) { expect trace.push(packet) }
-  trace
-}
-
 test "traces whose ids begin alike keep their own packets" (
   first: List<Packet>,
   second: List<Packet>,
 ) {
   var state = State {}
-  state.add_trace("t1", "a", fake_file(), trace_of(first), Moment.epoch())
-  state.add_trace("t10", "b", fake_file(), trace_of(second), Moment.epoch())
-  expect state.trace("t1").packets == trace_of(first).packets
+  state.add_trace("t1", "a", fake_file(), trace_of(by_time(first)), Moment.epoch())
+  state.add_trace("t10", "b", fake_file(), trace_of(by_time(second)), Moment.epoch())
+  expect state.trace("t1").packets == by_time(first)
   state.remove_trace("t1")
   expect state.trace("t1") fails error.Error { status: 404, .. }
-  expect state.trace("t10").packets == trace_of(second).packets
+  expect state.trace("t10").packets == by_time(second)
 }
 
 test "a run is saved under its own trace, with that trace's totals" {

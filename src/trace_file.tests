@@ -1,3 +1,5 @@
+import ./helpers { by_time }
+
 test "reads each way of writing a packet" {
   text = "\u{feff}# time size color\r\n0 1500\r\n\r\n  7\t 64  Yellow # late\n7, 40, RED\n8,1,\n9,2"
   expect parse(text).packets == [
@@ -34,7 +36,7 @@ expect parse("1 1\n2 1\n3 1", packet_limit: 2) fails :line(3, :too_many_packets)
 
 test "packets read back as they were written" (first: Packet, others: List<Packet>) {
   separator = each(" ", "\t", ",", " , ")
-  packets = (others + [first]).sorted_by(packet => packet.time)
+  packets = by_time(others + [first])
   lines = packets.map(packet => {
     "{packet.time}{separator}{packet.size}{separator}{packet.incoming?.name else ""}"
   })
