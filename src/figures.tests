@@ -1,24 +1,13 @@
 // These tests read back the figures on the pages, for runs that have as little in common as they
 // can, so that one from the wrong run, bucket or color shows.
-import server/scenarios { wait }
+import server/scenarios
 import ./helpers {
-  by_time, csv_of, get, post_run, rows_of, run_of, saved, trace_of, upload, with_server,
+  by_time, csv_of, get, mixed_trace, post_run, rows_of, run_of, saved, trace_of, with_server,
 }
 import ./marker { Mark, Settings }
 import ./trace { Color, Packet }
 
 with scenarios
-
-const mixed_trace = """
-  0 60
-  10000000 80 green
-  20000000 120
-  30000000 7 yellow
-  40000000 11 red
-  960000000 30
-  960000000 70
-  960000000 1
-  """
 
 // Run 2 is never compared, so the later runs' numbers aren't their places in a comparison.
 const four_runs: List<Text> = [
@@ -99,17 +88,6 @@ test "a comparison's button switches the view, and paging keeps it" {
     label = if only_differences { "Show every packet" } else { "Show only those" }
     expect page.contains("value=\"{not only_differences}\">{label}</button>")
     expect page.count("name='only_differences' value='{only_differences}'") == 2
-  })
-}
-
-test "traces are listed newest first, each with its own name, size and time" {
-  with_server(() => {
-    _ = upload("mixed.txt", mixed_trace)
-    wait(7m)
-    longest_name = "é".repeat(255)
-    _ = upload(longest_name, "0 1\n".repeat(1_001))
-    expect rows_of("/")[1..]
-      == ["{longest_name} 1,001 2027-03-01 09:07 UTC", "mixed.txt 8 2027-03-01 09:00 UTC"]
   })
 }
 

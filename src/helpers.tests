@@ -40,6 +40,17 @@ pub const trace_a = """
   20000000 1000
   """
 
+pub const mixed_trace = """
+  0 60
+  10000000 80 green
+  20000000 120
+  30000000 7 yellow
+  40000000 11 red
+  960000000 30
+  960000000 70
+  960000000 1
+  """
+
 // Requests
 
 pub fn get(path: Str) -> Reply { anonymous().get(path) }

@@ -29,7 +29,7 @@ fn add_routes(edit router: http.Router<()>) {
 pub fn main() { serve() }
 
 // HOSTS lists the names that the server answers to, and DATA is the folder for its data.
-fn serve(files: attachments.Options = traces.file_limits) {
+pub fn serve(files: attachments.Options = traces.file_limits) {
   system.private_file_modes()  // so that this machine's other users can't read what it saves
   host = settings.host("HOST") else "127.0.0.1"
   port = settings.port("PORT") else 8080

@@ -3,8 +3,7 @@ import tasks
 import server/scenarios { Reply, anonymous, power_loss, start }
 import ./heavy
 import ./helpers {
-  get, post_delete, post_run, problem_in, rows_of, run_of, sample, saved, slow_link, upload,
-  with_server,
+  get, post_delete, post_run, rows_of, run_of, sample, saved, slow_link, upload, with_server,
 }
 
 with scenarios
@@ -18,83 +17,6 @@ test "a new bench has no traces, and a wrong address gets a page" {
     expect get("/").body.contains("There are no traces here.")
     missing = get("/nowhere")
     expect missing.status() == 404 and missing.header("content-type").starts_with("text/html")
-  })
-}
-
-test "an uploaded trace is listed, and outlasts a power failure" {
-  with_server(() => {
-    trace = saved(sample)
-    power_loss()
-    start([])
-    expect get("/").body.contains(trace)
-    expect get(trace).body.contains("5 packets")
-    expect get("{trace}/original").body == sample
-    expect get("/traces/unknown").status() == 404
-  })
-}
-
-test "a bad upload is explained, and isn't saved" {
-  with_server(() => {
-    unsorted = upload("unsorted.txt", "5 64\n4 64\n")
-    expect unsorted.status() == 400 and unsorted.contains("Line 2: this packet's time is earlier")
-    expect upload("mac.txt", "# note\r5 64\r").contains("Line 1: it ends with just a CR")
-    expect upload("empty.txt", "").contains("The trace has no packets.")
-    expect upload("n".repeat(256), sample).status() == 400
-    expect anonymous().post("/traces", "trace=0+64", :form).status() == 415
-    expect get("/").body.contains("There are no traces here.")
-  })
-}
-
-fn as_utf16(text: Str, is_big_endian: Bool) -> List<u8> {
-  var bytes = List<u8>()
-  for char in text.chars {
-    unit = u16(Int(char))
-    if is_big_endian { bytes.put_be16(unit) } else { bytes.put_le16(unit) }
-  }
-
-  bytes
-}
-
-test "a UTF-16 trace is refused for its encoding, and the upload page names those that work" {
-  with_server(() => {
-    for mark in ["\u{feff}", ""] {
-      for ending in ["\r\n", "\n"] {
-        for is_big_endian in [false, true] {
-          text = "{mark}0 1500{ending}120000 64 yellow{ending}"
-          refused = upload("wide.txt", as_utf16(text, is_big_endian))
-          expect refused.status() == 400
-          expect problem_in(refused) == "The file isn&#39;t plain text. Save it as UTF-8 or ASCII."
-        }
-      }
-    }
-
-    expect get("/").contains("There are no traces here.") and get("/").contains("UTF-8 or ASCII")
-    for before in ["", "\u{feff}", "# a zero: \u{0}\n"] {
-      trace = saved("{before}0 1500\n120000 64 yellow\n")
-      expect get(trace).contains("2 packets")
-    }
-
-    expect upload("mac.txt", "0 1500\r120000 64 yellow").contains("Line 1: it ends with just a CR")
-  })
-}
-
-test "a file's name can't add markup to a page" {
-  with_server(() => {
-    trace = saved(sample, "<script>.txt")
-    for page in [get("/"), get(trace)] {
-      expect page.body.contains("&lt;script&gt;.txt") and not page.body.contains("<script>")
-    }
-  })
-}
-
-test "older traces are on the next page" {
-  with_server(() => {
-    oldest = saved(sample)
-    for _ in 0..50 { _ = saved(sample) }
-    first_page = get("/").body
-    expect not first_page.contains(oldest)
-    cursor = first_page.split_text("/?cursor=").last()?.split('\'').first() else panic("no link")
-    expect get("/?cursor={cursor}").body.contains(oldest)
   })
 }
 
@@ -289,56 +211,6 @@ test "differences are shown a page at a time" {
   })
 }
 
-test "deleting a trace takes its runs with it, and leaves the others" {
-  with_server(() => {
-    gone = saved(sample)
-    gone_run = run_of(gone, slow_link("blind"))
-    kept_run = run_of(saved(sample), slow_link("blind"))
-    expect post_delete(gone).status() == 303
-    for path in [gone, "{gone}/original", gone_run, "{gone_run}/marked.csv"] {
-      expect get(path).status() == 404
-    }
-
-    expect post_delete(gone).status() == 404 and get(kept_run).status() == 200
-  })
-}
-
-test "a run that races a delete is either refused, or deleted with the trace" {
-  with_server(() => {
-    trace = saved(sample)
-    statuses = simulate(only: [], () => tasks.map_index(2, i => {
-      (if i == 0 { post_delete(trace) } else { post_run(trace, slow_link("blind")) }).status()
-    }))
-
-    expect statuses[0] == 303 and statuses[1] is 303 | 404
-    expect get("{trace}/runs/1").status() == 404
-  })
-}
-
-test "another site's form can't delete a trace" {
-  with_server(() => {
-    trace = saved(sample)
-    var visitor = anonymous().with_cookies()
-    expect visitor.post_cross_site("{trace}/delete", "").status() == 403
-    expect get(trace).status() == 200
-  })
-}
-
-test "whatever fails during an upload, a trace that's listed is whole" {
-  with_server(() => {
-    reply = simulate(() => upload("sample.txt", sample))
-    listed = get("/").body
-      .split_text(`href="/traces/`)
-      .list()[1..]
-      .map(rest => "/traces/{rest.cut('"').0}")
-    if reply.end is :status(303) { expect listed == [reply.header("location")] }
-    for trace in listed {
-      expect get("{trace}/original").body == sample
-      expect rows_of(run_of(trace, slow_link("blind"))).has("Total 5 500")
-    }
-  })
-}
-
 test "whatever fails during a run, a retry saves it just once" {
   with_server(() => {
     trace = saved(sample)
@@ -407,61 +279,5 @@ test "a trace takes 1,000 runs, and only one of three callers gets the last" {
 
     other = saved(sample)
     expect run_of(other, slow_link("blind")) == "{other}/runs/1"
-  })
-}
-
-// It holds three traces, or 20 bytes, though its messages give the real limits.
-fn serve_small_bench() -> u8 {
-  serve(attachments.Options { max_bytes_per_owner: 20, max_files_per_owner: 3 }) catch _ {
-    return 1
-  }
-
-  0
-}
-
-fn has_upload_form_below_problem(reply: Reply) -> Bool {
-  reply.body.cut_text("role='alert'>").1?.contains(`<input type="file" name="trace"`) == true
-}
-
-test "a bench that's full of traces gives its limit, and a delete makes room" {
-  scenarios.run(serve_small_bench, () => {
-    oldest = saved("0 1")
-    for _ in 0..2 { expect upload("one.txt", "0 1").status() == 303 }
-    refused = upload("one.txt", "0 1")
-    expect refused.status() == 507 and not refused.contains("too_many_files")
-    expect problem_in(refused)
-      == "The bench holds at most 100,000 traces. Delete a trace to make room."
-    expect has_upload_form_below_problem(refused)
-    expect post_delete(oldest).status() == 303 and upload("one.txt", "0 1").status() == 303
-  })
-}
-
-type Padding = Int where 0 <= it <= 12
-type BenchStep = upload(Padding) | delete_oldest
-type FewBenchSteps = List<BenchStep> where it.size <= 10
-
-test "whichever limit an upload meets, it's told that limit and how to make room" (
-  steps: FewBenchSteps,
-) {
-  scenarios.run(serve_small_bench, () => {
-    var kept = List<(Text, Size)>()
-    for step in steps {
-      :upload(padding) = step else {
-        if not kept.is_empty() { expect post_delete(kept.remove(0).0).status() == 303 }
-        continue
-      }
-
-      contents = "0 1{" ".repeat(padding)}"
-      reply = upload("one.txt", contents)
-      is_over_bytes = kept.sum(((_, size)) => size) + contents.size > 20
-      if not is_over_bytes and kept.size < 3 {
-        kept.push((reply.header("location"), contents.size))
-        continue
-      }
-
-      (status, limit) = if is_over_bytes { (403, "1 GiB") } else { (507, "100,000 traces") }
-      expect reply.status() == status and has_upload_form_below_problem(reply)
-      expect problem_in(reply).ends_with("{limit}. Delete a trace to make room.")
-    }
   })
 }
