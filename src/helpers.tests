@@ -51,6 +51,16 @@ pub const mixed_trace = """
   960000000 1
   """
 
+// Runs of mixed_trace that have as little in common as they can, so that a figure from the wrong
+// run, bucket or color shows. Run 2 is never compared, so the later runs' numbers aren't their
+// places in a comparison.
+pub const four_runs: List<Text> = [
+  "mode=blind&committed_rate=8000&committed_burst=90&peak_rate=24000&peak_burst=180",
+  "mode=aware&committed_rate=1&committed_burst=2&peak_rate=3&peak_burst=4",
+  "mode=aware&committed_rate=0&committed_burst=65&peak_rate=80000&peak_burst=250",
+  "mode=blind&committed_rate=4000&committed_burst=300&peak_rate=4800&peak_burst=55",
+]
+
 // Requests
 
 pub fn get(path: Str) -> Reply { anonymous().get(path) }
@@ -77,6 +87,13 @@ pub fn post_run(trace: Str, form: Str) -> Reply { anonymous().post("{trace}/runs
 pub fn run_of(trace: Str, form: Str) -> Text { post_run(trace, form).header("location") }
 
 pub fn post_delete(trace: Str) -> Reply { anonymous().post("{trace}/delete", "", :form) }
+
+// Uploads mixed_trace, makes four_runs of it, and returns the trace's path.
+pub fn with_four_runs() -> Text {
+  trace = saved(mixed_trace)
+  for form in four_runs { expect post_run(trace, form).status() == 303 }
+  trace
+}
 
 // Reading the replies
 
@@ -116,4 +133,8 @@ pub fn csv_of(run: Str) -> List<Text> {
 // Returns the colors in a run's CSV, with spaces between them.
 pub fn colors_of(run: Str) -> Text {
   csv_of(run).map(line => "{line.split(',').list()[4]}").join(" ")
+}
+
+pub fn charts_on(page: Str) -> List<Text> {
+  page.split_text("<svg").list()[1..].map(rest => "{rest.cut_text("</svg>").0}")
 }
