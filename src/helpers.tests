@@ -40,6 +40,15 @@ pub const trace_a = """
   20000000 1000
   """
 
+// The usual rates, bursts and mode for trace_a, which leave all of its packets green.
+pub const link_a = "committed_rate=4000000&committed_burst=4000&peak_rate=8000000&peak_burst=3500"
+pub const usual = "{link_a}&mode=blind"
+
+// A run's form, with these starts.
+pub fn starting(committed: Str, peak: Str, link: Str = link_a, mode: Str = "blind") -> Text {
+  "{link}&committed_start={committed}&peak_start={peak}&mode={mode}"
+}
+
 pub const mixed_trace = """
   0 60
   10000000 80 green
@@ -93,6 +102,11 @@ pub fn with_four_runs() -> Text {
   trace = saved(mixed_trace)
   for form in four_runs { expect post_run(trace, form).status() == 303 }
   trace
+}
+
+// The addresses of both searches, with slow_link's settings.
+pub fn searches_of(trace: Str) -> List<Text> {
+  ["{trace}/smallest-bursts?{slow_link("blind")}", "{trace}/smallest-rates?{slow_link("blind")}"]
 }
 
 // Reading the replies

@@ -1,8 +1,9 @@
+// The pages that search for the smallest bursts or rates. sizing.tests has the searches themselves.
 import tasks
 import server/scenarios { power_loss, start }
 import ./helpers {
   Small, colors_of, form_in, form_on, get, post_delete, problem_in, rows_of, run_of, saved, trace_a,
-  with_server,
+  usual, with_server,
 }
 import ./marker { Mode }
 import ./trace { Color }
@@ -209,6 +210,30 @@ test "a search's form comes back as it was filled in, with an answer or a mistak
     no_mode = get("{trace}/smallest-rates?committed_burst=9&peak_burst=8")
     expect no_mode.status() == 400 and no_mode.contains("Choose color-blind or color-aware mode.")
     expect get("{trace}/smallest-bursts").status() == 400
+  })
+}
+
+test "a search that's sent a name that isn't a setting is refused" {
+  with_server(() => {
+    trace = saved(trace_a)
+    for (route, form) in [
+      ("smallest-bursts", "committed_rate=4000000&peak_rate=8000000&mode=blind"),
+      ("smallest-rates", "committed_burst=4000&peak_burst=3500&mode=blind"),
+    ] {
+      refused = get("{trace}/{route}?{usual}&commited_start=0")
+      expect refused.status() == 400 and problem_in(refused).contains("commited_start")
+      expect form_in(refused.body, "{trace}/{route}") == "{form}"
+      expect get("/traces/unknown/{route}?{usual}&commited_start=0").status() == 404
+    }
+  })
+}
+
+test "a search's setting is sent once, though it ignores all that it's sent for what it finds" {
+  with_server(() => {
+    search = "{saved(trace_a)}/smallest-bursts?{usual}"
+    refused = get("{search}&mode=aware")
+    expect refused.status() == 400 and problem_in(refused) == "“mode” was sent more than once."
+    expect get("{search}&peak_burst=half&committed_burst=%ff").body == get(search).body
   })
 }
 
