@@ -1,6 +1,6 @@
 // Downloading a marked trace. The largest downloads are in test/ and slow/.
 import tasks
-import server/scenarios { Reply }
+import server/scenarios { Reply, anonymous }
 import ./helpers { get, post_delete, run_of, sample, saved, slow_link, with_server }
 
 with scenarios
@@ -51,6 +51,25 @@ fn is_whole_long_csv(reply: Reply) -> Bool {
 test "the buckets carry on through a long CSV" {
   with_server(() => {
     expect is_whole_long_csv(get("{run_of_long_trace().1}/marked.csv"))
+  })
+}
+
+test "a CSV that ends just where a batch does is whole, and a HEAD gives its length" {
+  (count, size, last_row) = each(
+    (4_096, 159_505, "4096,4095,1,,yellow,0,0,4096,4095"),
+    (8_192, 300_639, "8192,8191,1,,red,0,0,0,0"),
+  )
+
+  with_server(() => {
+    trace = saved(List.filled_by(count, i => "{i} 1").join("\n"))
+    settings = "committed_rate=0&committed_burst=4095&peak_rate=0&peak_burst=8191&mode=blind"
+    path = "{run_of(trace, settings)}/marked.csv"
+    whole = get(path).body
+    expect whole.size == size and whole.lines().last() == last_row
+
+    head = anonymous().call("HEAD", path, "")
+    expect head.status() == 200 and head.header("content-type") == "text/csv; charset=utf-8"
+    expect head.header("content-length") == "{size}"
   })
 }
 

@@ -1,7 +1,7 @@
 // What the tests of several subjects share. A helper that only one subject needs is beside its
 // tests.
 import multipart
-import server/scenarios { Reply, anonymous }
+import server/scenarios { Reply, TestClient, anonymous }
 import ./main
 import ./trace { Packet, Trace }
 
@@ -74,11 +74,9 @@ pub const four_runs: List<Text> = [
 
 pub fn get(path: Str) -> Reply { anonymous().get(path) }
 
-pub fn post_form(path: Str, parts: [multipart.Part]) -> Reply {
+pub fn post_form(path: Str, parts: [multipart.Part], client: TestClient = anonymous()) -> Reply {
   form = multipart.encode(parts)
-  anonymous()
-    .with_header("content-type", form.content_type)
-    .call_with_bytes("POST", path, form.body)
+  client.with_header("content-type", form.content_type).call_with_bytes("POST", path, form.body)
 }
 
 pub fn upload(name: Str, contents: [u8]) -> Reply {

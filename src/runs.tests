@@ -2,7 +2,8 @@
 import tasks
 import server/scenarios { anonymous, power_loss, start }
 import ./helpers {
-  get, post_run, rows_of, run_of, sample, saved, searches_of, slow_link, with_server,
+  get, post_run, rows_of, run_of, sample, saved, searches_of, slow_link, trace_a, usual,
+  with_server,
 }
 
 with scenarios
@@ -68,5 +69,18 @@ test "a trace takes 1,000 runs, and only one of three callers gets the last" {
 
     other = saved(sample)
     expect run_of(other, slow_link("blind")) == "{other}/runs/1"
+  })
+}
+
+test "a run that's sent twice with one idempotency key is saved once, and other settings get 409" {
+  with_server(() => {
+    trace = saved(trace_a)
+    client = anonymous().with_header("idempotency-key", "key")
+    for _ in 0..2 {
+      expect client.post("{trace}/runs", usual, :form).header("location") == "{trace}/runs/1"
+    }
+
+    expect client.post("{trace}/runs", "{usual}&committed_start=0", :form).status() == 409
+    expect rows_of(trace)[1..].size == 1
   })
 }

@@ -1,6 +1,6 @@
 // The pages that search for the smallest bursts or rates. sizing.tests has the searches themselves.
 import tasks
-import server/scenarios { power_loss, start }
+import server/scenarios { anonymous, power_loss, start }
 import ./helpers {
   Small, colors_of, form_in, form_on, get, post_delete, problem_in, rows_of, run_of, saved, trace_a,
   usual, with_server,
@@ -254,6 +254,30 @@ test "a search that's sent a start is refused" {
       expect form_in(refused.body, "{trace}/{route}") == "{given}&mode=blind"
       expect get("/traces/unknown/{route}?{given}&mode=blind&{sent_start}").status() == 404
     }
+  })
+}
+
+test "a search's mistakes are reported in order: a name, a start, a repeat and then a value" {
+  with_server(() => {
+    no_burst = usual.replace("committed_burst=4000", "committed_burst=0")
+    search = "{saved(trace_a)}/smallest-rates?{no_burst}"
+    for (extra, message) in [
+      ("&mode=aware&peak_start=0&y=1", "There&#39;s no setting called “y”."),
+      ("&mode=aware&peak_start=0", starts_refused),
+      ("&mode=aware", "“mode” was sent more than once."),
+      ("", "The committed burst must be"),
+    ] {
+      refused = get("{search}{extra}")
+      expect refused.status() == 400 and problem_in(refused).starts_with(message)
+    }
+  })
+}
+
+test "a search reads only its address" {
+  with_server(() => {
+    search = "{saved(trace_a)}/smallest-bursts?{usual}"
+    reply = anonymous().call("GET", search, "committed_start=0", :form)
+    expect reply.status() == 200 and reply.body == get(search).body
   })
 }
 

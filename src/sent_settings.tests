@@ -3,7 +3,7 @@ import multipart
 import url
 import server/scenarios { anonymous }
 import ./helpers {
-  colors_of, form_in, form_on, get, post_form, post_run, problem_in, run_of, sample, saved,
+  colors_of, form_in, form_on, get, post_form, post_run, problem_in, rows_of, run_of, sample, saved,
   slow_link, starting, trace_a, usual, with_server,
 }
 
@@ -160,5 +160,44 @@ test "a value that isn't UTF-8 is a mistake like any other in a multipart form" 
       .with_header("content-type", form.content_type)
       .call_with_bytes("POST", "{saved(trace_a)}/runs", form.body.replace("~", [0xff]))
     expect refused.status() == 400 and problem_in(refused).starts_with("The committed rate must")
+  })
+}
+
+test "a run's mistakes are reported in order: a name, the address, a repeat and then a value" {
+  with_server(() => {
+    trace = saved(trace_a)
+    no_burst = usual.replace("committed_burst=4000", "committed_burst=0")
+    for (address, extra, message) in [
+      ("?x=1", "&mode=aware&y=1", "There&#39;s no setting called “y”."),
+      ("?x=1", "&mode=aware", "A run&#39;s address can&#39;t have “x”."),
+      ("", "&mode=aware", "“mode” was sent more than once."),
+      ("", "", "The committed burst must be"),
+    ] {
+      refused = anonymous().post("{trace}/runs{address}", "{no_burst}{extra}", :form)
+      expect refused.status() == 400 and problem_in(refused).starts_with(message)
+    }
+  })
+}
+
+test "an empty field is skipped, and a start with no value is full" {
+  with_server(() => {
+    trace = saved(trace_a)
+    run = anonymous().post("{trace}/runs?&", "{usual}&&committed_start", :form).header("location")
+    expect run == "{trace}/runs/1"
+    expect rows_of(trace)[1..]
+      == ["Run 1 color-blind 4,000,000 4,000 8,000,000 3,500 full full 7 0 0"]
+  })
+}
+
+test "a setting that's sent as a file is refused first, and another file after the text fields" {
+  with_server(() => {
+    runs = "{saved(trace_a)}/runs?x=1"
+    file = multipart.Part.file("trace", "zero.txt", "text/plain", "0")
+    as_file =
+      post_form(runs, [:field("y", "1"), file, :file("mode", "a.txt", "text/plain", "blind")])
+    expect as_file.status() == 415
+    expect problem_in(as_file) == "a setting can&#39;t be sent as a file"
+    expect problem_in(post_form(runs, [file, :field("y", "1")])).contains("“y”")
+    expect problem_in(post_form(runs, [file, :field("mode", "aware")])).contains("“trace”")
   })
 }

@@ -1,8 +1,10 @@
 // Uploading a trace, and the limits on what the bench holds.
+import multipart
 import server/attachments
 import server/scenarios { Reply, anonymous, power_loss, start }
 import ./helpers {
-  get, post_delete, problem_in, rows_of, run_of, sample, saved, slow_link, upload, with_server,
+  get, post_delete, post_form, problem_in, rows_of, run_of, sample, saved, slow_link, trace_a,
+  upload, with_server,
 }
 import ./main
 
@@ -29,6 +31,34 @@ test "a bad upload is explained, and isn't saved" {
     expect upload("n".repeat(256), sample).status() == 400
     expect anonymous().post("/traces", "trace=0+64", :form).status() == 415
     expect get("/").body.contains("There are no traces here.")
+  })
+}
+
+fn has_upload_form_below_problem(reply: Reply) -> Bool {
+  reply.body.cut_text("role='alert'>").1?.contains(`<input type="file" name="trace"`) == true
+}
+
+test "a file's field and name are checked before its lines" {
+  with_server(() => {
+    for (reply, message) in [
+      (
+        post_form("/traces", [:file("file", "bad.txt", "text/plain", "5 0")]),
+        "Choose a trace file.",
+      ),
+      (upload("n".repeat(256), "5 0"), "The file&#39;s name can have at most 255 characters."),
+    ] {
+      expect reply.status() == 400 and problem_in(reply) == message
+      expect has_upload_form_below_problem(reply)
+    }
+  })
+}
+
+test "an upload that's sent twice with one idempotency key makes two traces" {
+  with_server(() => {
+    client = anonymous().with_header("idempotency-key", "key")
+    parts: List<multipart.Part> = [:file("trace", "a.txt", "text/plain", trace_a)]
+    traces = [1, 2].map(_ => post_form("/traces", parts, client).header("location"))
+    expect traces[0] != traces[1] and rows_of("/")[1..].size == 2
   })
 }
 
@@ -96,10 +126,6 @@ fn serve_small_bench() -> u8 {
   }
 
   0
-}
-
-fn has_upload_form_below_problem(reply: Reply) -> Bool {
-  reply.body.cut_text("role='alert'>").1?.contains(`<input type="file" name="trace"`) == true
 }
 
 test "a bench that's full of traces gives its limit, and a delete makes room" {
