@@ -8,6 +8,7 @@ import ./heavy
 import ./layout
 import ./marker
 import ./paging { PacketNumber, packets_per_page }
+import ./setting { Setting }
 import ./state { database, Run }
 import ./trace { Color, Packet, Trace }
 
@@ -73,23 +74,10 @@ fn comparison(id: Str, trace: Trace, runs: [(Int, Run)], choice: Choice) -> Html
 }
 
 fn summary_rows(sides: [Side]) -> List<Html> {
-  var rows: List<Html> = [
-    summary_row("Mode", sides, run => "{run.settings.mode.title}"),
-    summary_row("Committed rate (bit/s)", sides, run => run.settings.committed_rate.with_commas()),
-    summary_row(
-      "Committed burst (bytes)",
-      sides,
-      run => run.settings.committed_burst.with_commas(),
-    ),
-    summary_row("Peak rate (bit/s)", sides, run => run.settings.peak_rate.with_commas()),
-    summary_row("Peak burst (bytes)", sides, run => run.settings.peak_burst.with_commas()),
-    summary_row(
-      "Committed start (bytes)",
-      sides,
-      run => layout.start_text(run.settings.committed_start),
-    ),
-    summary_row("Peak start (bytes)", sides, run => layout.start_text(run.settings.peak_start)),
-  ]
+  var rows = List<Html>()
+  for setting in Setting.all {
+    rows.push(summary_row("{setting.label}", sides, run => setting.shown(run.settings)))
+  }
 
   for color in Color.all {
     rows.push(summary_row("{layout.badge(color)} packets", sides, run => {

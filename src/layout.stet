@@ -4,7 +4,6 @@ import markup
 import time
 import server/http { Request, Response }
 import server/page
-import ./bucket { StartBytes }
 import ./trace { Color, Packet }
 
 const style: Html = embed "style.html"
@@ -43,8 +42,6 @@ pub fn number_cells(numbers: [Int]) -> List<Html> {
   for number in numbers { cells.push("<td>{number.with_commas()}</td>") }
   cells
 }
-
-pub fn start_text(start: StartBytes?) -> Text { start?.with_commas() else "full" }
 
 // For a number that may be too large for an Int.
 pub fn with_commas(number: i128) -> Text {

@@ -8,6 +8,7 @@ import server/rules
 import server/verbs { Verbs }
 import ./heavy
 import ./layout
+import ./setting { Setting }
 import ./settings_form
 import ./state { database, Name, Run, State, Upload }
 import ./trace { Trace }
@@ -132,12 +133,13 @@ fn run_table(state: State, id: Str) -> Html {
 
   if rows.is_empty() { return "<p>This trace hasn't been run yet.</p>" }
 
+  var headings = List<Html>()
+  for setting in Setting.all { headings.push("<th>{setting.label}</th>") }
+
   """
     <form action="/traces/{id}/compare">
     <table>
-    <thead><tr><th>Run</th><th>Mode</th><th>Committed rate (bit/s)</th><th>Committed burst (bytes)</th>
-    <th>Peak rate (bit/s)</th><th>Peak burst (bytes)</th>
-    <th>Committed start (bytes)</th><th>Peak start (bytes)</th><th>Green</th><th>Yellow</th><th>Red</th></tr></thead>
+    <thead><tr><th>Run</th>{headings}<th>Green</th><th>Yellow</th><th>Red</th></tr></thead>
     <tbody>{rows}</tbody>
     </table>
     <p><button disabled={rows.size < 2}>Compare the checked runs</button></p>
@@ -147,20 +149,13 @@ fn run_table(state: State, id: Str) -> Html {
 
 fn run_row(id: Str, number: Int, run: Run) -> Html {
   Run { settings, totals } = run
-  rates_and_bursts = layout.number_cells([
-    settings.committed_rate,
-    settings.committed_burst,
-    settings.peak_rate,
-    settings.peak_burst,
-  ])
-
+  var cells = List<Html>()
+  for setting in Setting.all { cells.push("<td>{setting.shown(settings)}</td>") }
   counts = layout.number_cells([totals.green.packets, totals.yellow.packets, totals.red.packets])
 
   """
     <tr><td><input type="checkbox" name="run" value="{number}" aria-label="Compare run {number}">
-    <a href="/traces/{id}/runs/{number}">Run {number}</a></td><td>{settings.mode.title}</td>{rates_and_bursts}
-    <td>{layout.start_text(settings.committed_start)}</td>
-    <td>{layout.start_text(settings.peak_start)}</td>{counts}</tr>
+    <a href="/traces/{id}/runs/{number}">Run {number}</a></td>{cells}{counts}</tr>
     """
 }
 
