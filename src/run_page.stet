@@ -4,6 +4,7 @@ import ./chart
 import ./layout
 import ./marker { Mark, Settings, Totals }
 import ./paging { PacketNumber, packets_per_page }
+import ./setting { fields_for }
 import ./settings_form
 import ./trace { Color, Packet, Trace }
 
@@ -21,7 +22,7 @@ pub fn results(trace_id: Str, trace: Trace, settings: Settings, from: PacketNumb
 
   """
     <h2>Settings</h2>
-    {settings_form.filled_with(settings).html(trace_id)}
+    {settings_form.for_run(trace_id, fields_for(settings))}
     <p class="note">To try other settings, change them and run again. This run stays as it is.</p>
     <h2>Totals</h2>
     {totals_table(marker.add_up(packets, marks))}

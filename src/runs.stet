@@ -31,8 +31,7 @@ fn add(_: Anyone<NoLimit>, request: Request, id: Str, body: Body) -> Response {
   upload = database.read(request, state => state.upload(id))
   sent = sent_fields.in_body(request, body)
   settings = settings_form.read_run(sent_fields.in_address(request), sent) catch mistake {
-    form = settings_form.filled_from(sent)
-    content: Html = "{layout.problem(mistake.message)}{form.html(id)}"
+    content: Html = "{layout.problem(mistake.message)}{settings_form.for_run(id, sent)}"
     return layout.respond(400, "New run of {upload.name}", content)
   }
 

@@ -5,7 +5,8 @@ import server/verbs { Verbs }
 import ./heavy
 import ./layout
 import ./sent_fields
-import ./settings_form { Search }
+import ./setting { Search, fields_for }
+import ./settings_form
 import ./sizing { Finding, Findings, Stretch }
 import ./state { database }
 
@@ -23,7 +24,7 @@ fn show(request: Request, id: Str, search: Search) -> Response {
   upload = database.read(request, state => state.upload(id))
   title = "Smallest {search.name} for {upload.name}"
   sent = sent_fields.in_address(request)
-  own_form = settings_form.filled_from(sent).search_html(id, search)
+  own_form = settings_form.for_search(id, search, sent)
   question = settings_form.read_search(sent, search) catch mistake {
     return layout.respond(400, title, "{layout.problem(mistake.message)}{own_form}")
   }
@@ -77,5 +78,5 @@ fn offered_run(trace_id: Str, findings: Findings) -> Html {
     "<p>The peak rate was raised to match the committed rate, since a run's can't be below it.</p>"
   }
 
-  "<h2>Try these settings</h2>{raised}{settings_form.filled_with(settings).html(trace_id)}"
+  "<h2>Try these settings</h2>{raised}{settings_form.for_run(trace_id, fields_for(settings))}"
 }

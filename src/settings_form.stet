@@ -3,26 +3,13 @@ import markup
 import url { Param }
 import ./bucket { BitsPerSecond, BurstBytes, StartBytes }
 import ./marker { Mode, Settings }
-import ./sizing { Question }
-
-// The fields are text, so that a form with a mistake can be sent back as it was filled in.
-pub data SettingsForm {
-  committed_rate: Text = "",
-  committed_burst: Text = "",
-  peak_rate: Text = "",
-  peak_burst: Text = "",
-  mode: Text = "",
-  committed_start: Text = "",
-  peak_start: Text = "",
-}
-
-// What a search finds. Its form has the other settings.
-pub type Search = bursts | rates
+import ./setting { Search, Setting, fields_for }
+import ./sizing { Given, Question }
 
 pub data Mistake { message: Text }
 
-pub fn suggested() -> SettingsForm {
-  filled_with(Settings {
+pub fn suggested() -> List<Param> {
+  fields_for(Settings {
     committed_rate: 10_000_000,
     committed_burst: 15_000,
     peak_rate: 20_000_000,
@@ -31,41 +18,9 @@ pub fn suggested() -> SettingsForm {
   })
 }
 
-pub fn filled_with(settings: Settings) -> SettingsForm {
-  SettingsForm {
-    committed_rate: "{settings.committed_rate}",
-    committed_burst: "{settings.committed_burst}",
-    peak_rate: "{settings.peak_rate}",
-    peak_burst: "{settings.peak_burst}",
-    mode: settings.mode.name,
-    committed_start: settings.committed_start.map(bytes => "{bytes}") else "",
-    peak_start: settings.peak_start.map(bytes => "{bytes}") else "",
-  }
-}
+pub fn is_setting(name: Str) -> Bool { Setting.from_name(name) is not none }
 
-// A form that holds the first value that was sent for each setting.
-pub fn filled_from(sent: [Param]) -> SettingsForm {
-  SettingsForm {
-    committed_rate: first_value(sent, "committed_rate"),
-    committed_burst: first_value(sent, "committed_burst"),
-    peak_rate: first_value(sent, "peak_rate"),
-    peak_burst: first_value(sent, "peak_burst"),
-    mode: first_value(sent, "mode"),
-    committed_start: first_value(sent, "committed_start"),
-    peak_start: first_value(sent, "peak_start"),
-  }
-}
-
-fn first_value(sent: [Param], name: Str) -> Text {
-  sent.first_where(field => field.name == name)?.value else ""
-}
-
-pub fn is_setting(name: Str) -> Bool {
-  is_start(name)
-    or name is "committed_rate" | "committed_burst" | "peak_rate" | "peak_burst" | "mode"
-}
-
-fn is_start(name: Str) -> Bool { name is "committed_start" | "peak_start" }
+fn is_start(name: Str) -> Bool { Setting.from_name(name)?.kind == :start }
 
 // Whether the field is a setting, and has the value that `settings` has for it.
 spec fn is_kept_in(settings: Settings, field: Param) -> Bool {
@@ -95,13 +50,11 @@ pub fn read_run(address: [Param], body: [Param]) -> Settings {
     }
   }
 
-  for at, field in body {
-    invariant every done in body[..at] { done.value == first_value(body, done.name) }
-
-    check_sent_once(body, field.name)
+  for field in body {
+    if Setting.from_name(field.name) is some(setting) { check_sent_once(body, setting) }
   }
 
-  filled_from(body).settings()
+  settings_in(body)
 }
 
 // Whether the answer to `question` holds for this field, or finds a value in its place.
@@ -132,15 +85,10 @@ pub fn read_search(sent: [Param], search: Search) -> Question {
     fail Mistake { message: "Searches start with full buckets, so leave both starts blank." }
   }
 
-  (committed, peak) = match search {
-    :bursts => ("committed_rate", "peak_rate")
-    :rates => ("committed_burst", "peak_burst")
-  }
-
-  check_sent_once(sent, committed)
-  check_sent_once(sent, peak)
-  check_sent_once(sent, "mode")
-  filled_from(sent).question(search)
+  check_sent_once(sent, search.committed)
+  check_sent_once(sent, search.peak)
+  check_sent_once(sent, :mode)
+  question_in(sent, search)
 }
 
 fn check_names(sent: [Param]) {
@@ -149,27 +97,27 @@ fn check_names(sent: [Param]) {
   }
 }
 
-fn check_sent_once(sent: [Param], name: Str) {
+fn check_sent_once(sent: [Param], setting: Setting) {
   claim if succeeds {
     every field in sent {
-      if field.name == name { field.value == first_value(sent, name) }
+      if field.name == setting.name { field.value == setting.text_in(sent) }
     }
   }
 
-  if sent.count(field => field.name == name) > 1 {
-    fail Mistake { message: "“{name}” was sent more than once." }
+  if sent.count(field => field.name == setting.name) > 1 {
+    fail Mistake { message: "“{setting.name}” was sent more than once." }
   }
 }
 
-fn SettingsForm.settings(self) -> Settings {
-  committed_rate = parse_rate("committed", @committed_rate)
-  committed_burst = parse_burst("committed", @committed_burst)
-  peak_rate = parse_rate("peak", @peak_rate)
-  peak_burst = parse_burst("peak", @peak_burst)
-  mode = parse_mode(@mode)
+fn settings_in(fields: [Param]) -> Settings {
+  committed_rate = parse_rate(fields, :committed_rate)
+  committed_burst = parse_burst(fields, :committed_burst)
+  peak_rate = parse_rate(fields, :peak_rate)
+  peak_burst = parse_burst(fields, :peak_burst)
+  mode = parse_mode(fields)
   check_order(committed_rate, peak_rate)
-  committed_start = parse_start("committed", @committed_start, committed_burst)
-  peak_start = parse_start("peak", @peak_start, peak_burst)
+  committed_start = parse_start(fields, :committed_start, committed_burst)
+  peak_start = parse_start(fields, :peak_start, peak_burst)
   Settings {
     committed_rate,
     committed_burst,
@@ -181,21 +129,15 @@ fn SettingsForm.settings(self) -> Settings {
   }
 }
 
-fn SettingsForm.question(self, search: Search) -> Question {
-  match search {
-    :bursts => {
-      committed_rate = parse_rate("committed", @committed_rate)
-      peak_rate = parse_rate("peak", @peak_rate)
-      mode = parse_mode(@mode)
-      check_order(committed_rate, peak_rate)
-      Question { committed: :rate(committed_rate), peak: :rate(peak_rate), mode }
-    }
-    :rates => Question {
-      committed: :burst(parse_burst("committed", @committed_burst)),
-      peak: :burst(parse_burst("peak", @peak_burst)),
-      mode: parse_mode(@mode),
-    }
+fn question_in(fields: [Param], search: Search) -> Question {
+  committed = parse_given(fields, search.committed)
+  peak = parse_given(fields, search.peak)
+  mode = parse_mode(fields)
+  if committed is :rate(committed_rate) and peak is :rate(peak_rate) {
+    check_order(committed_rate, peak_rate)
   }
+
+  Question { committed, peak, mode }
 }
 
 fn check_order(committed_rate: BitsPerSecond, peak_rate: BitsPerSecond) {
@@ -206,95 +148,102 @@ fn check_order(committed_rate: BitsPerSecond, peak_rate: BitsPerSecond) {
   }
 }
 
-fn parse_mode(text: Str) -> Mode {
-  Mode.from_name(text) else fail Mistake { message: "Choose color-blind or color-aware mode." }
+fn parse_mode(fields: [Param]) -> Mode {
+  Mode.from_name(Setting.mode.text_in(fields))
+    else fail Mistake { message: "Choose color-blind or color-aware mode." }
 }
 
-fn parse_rate(bucket: Str, text: Str) -> BitsPerSecond {
-  if text.trim().to_int() is some(number) and number >= 0 { return number }
-  fail Mistake {
-    message: "The {bucket} rate must be a whole number of bits per second, from 0 to {Int.max_value()}.",
+fn parse_given(fields: [Param], setting: Setting) -> Given {
+  if setting.kind == :rate {
+    :rate(parse_rate(fields, setting))
+  } else {
+    :burst(parse_burst(fields, setting))
   }
 }
 
-fn parse_burst(bucket: Str, text: Str) -> BurstBytes {
-  if text.trim().to_int() is some(number) and number >= 1 { return number }
+fn parse_rate(fields: [Param], setting: Setting) -> BitsPerSecond {
+  if setting.text_in(fields).trim().to_int() is some(number) and number >= 0 { return number }
   fail Mistake {
-    message: "The {bucket} burst must be a whole number of bytes, from 1 to {Int.max_value()}.",
+    message: "The {setting.noun} must be a whole number of bits per second, from 0 to {Int.max_value()}.",
+  }
+}
+
+fn parse_burst(fields: [Param], setting: Setting) -> BurstBytes {
+  if setting.text_in(fields).trim().to_int() is some(number) and number >= 1 { return number }
+  fail Mistake {
+    message: "The {setting.noun} must be a whole number of bytes, from 1 to {Int.max_value()}.",
   }
 }
 
 // A bucket can't hold more than its burst, so it can't start with more.
-fn parse_start(bucket: Str, text: Str, burst: BurstBytes) -> StartBytes? {
+fn parse_start(fields: [Param], setting: Setting, burst: BurstBytes) -> StartBytes? {
   claim if succeeds { (result else burst) <= burst }
 
+  text = setting.text_in(fields)
   if text.trim().is_empty() { return none }
   if text.trim().to_int() is some(number) and 0 <= number <= burst { return number }
   fail Mistake {
-    message: "The {bucket} start must be a whole number of bytes, from 0 to its burst of {burst}, or blank for a full bucket.",
+    message: "The {setting.noun} must be a whole number of bytes, from 0 to its burst of {burst}, or blank for a full bucket.",
   }
 }
 
-pub fn SettingsForm.html(self, trace_id: Str) -> Html {
+pub fn for_run(trace_id: Str, fields: [Param]) -> Html {
+  var numbers = List<Html>()
+  for setting in Setting.all {
+    if setting != :mode { numbers.push("{input(setting, fields)}\n") }
+  }
+
   """
     <form class="panel" method="post" action="/traces/{trace_id}/runs">
-    {rate_field("Committed", @committed_rate)}
-    {burst_field("Committed", @committed_burst)}
-    {rate_field("Peak", @peak_rate)}
-    {burst_field("Peak", @peak_burst)}
-    {start_field("Committed", @committed_start)}
-    {start_field("Peak", @peak_start)}
-    {mode_field(@mode)}
+    {numbers}{input(:mode, fields)}
     <button>Run</button>
     </form>
     """
 }
 
-pub fn SettingsForm.search_html(self, trace_id: Str, search: Search) -> Html {
-  given: List<Html> = match search {
-    :bursts => [rate_field("Committed", @committed_rate), rate_field("Peak", @peak_rate)]
-    :rates => [burst_field("Committed", @committed_burst), burst_field("Peak", @peak_burst)]
-  }
-
+pub fn for_search(trace_id: Str, search: Search, fields: [Param]) -> Html {
   """
     <form class="panel" action="/traces/{trace_id}/smallest-{search.name}">
-    {given}
-    {mode_field(@mode)}
+    {input(search.committed, fields)}{input(search.peak, fields)}
+    {input(:mode, fields)}
     <button>Find the smallest {search.name}</button>
     </form>
     """
 }
 
-fn rate_field(bucket: Str, value: Str) -> Html {
-  """
-    <label>{bucket} rate (bit/s)
-    <input type="number" name="{bucket.lower_ascii()}_rate" min="0" value="{value}" required></label>
-    """
+fn input(setting: Setting, fields: [Param]) -> Html {
+  text = setting.text_in(fields)
+  match setting.kind {
+    :mode => mode_input(setting, text)
+    :rate => number_input(setting, text, least: 0)
+    :burst => number_input(setting, text, least: 1)
+    :start => start_input(setting, text)
+  }
 }
 
-fn burst_field(bucket: Str, value: Str) -> Html {
+fn number_input(setting: Setting, text: Str, least: Int) -> Html {
   """
-    <label>{bucket} burst (bytes)
-    <input type="number" name="{bucket.lower_ascii()}_burst" min="1" value="{value}" required></label>
+    <label>{setting.label}
+    <input type="number" name="{setting.name}" min="{least}" value="{text}" required></label>
     """
 }
 
 // It's a text field, since a browser empties a number field whose value isn't a number. A mistake
 // would then come back as a blank, which means full.
-fn start_field(bucket: Str, value: Str) -> Html {
+fn start_input(setting: Setting, text: Str) -> Html {
   """
-    <label>{bucket} start (bytes)
-    <input type="text" name="{bucket.lower_ascii()}_start" inputmode="numeric" value="{value}" placeholder="full"></label>
+    <label>{setting.label}
+    <input type="text" name="{setting.name}" inputmode="numeric" value="{text}" placeholder="full"></label>
     """
 }
 
-fn mode_field(chosen: Str) -> Html {
+fn mode_input(setting: Setting, chosen: Str) -> Html {
   var modes = List<Html>()
   for mode in Mode.all {
     modes.push("<option value='{mode.name}' selected={chosen == mode.name}>{mode.title}</option>")
   }
 
   """
-    <label>Mode <select name="mode">{modes}</select></label>
+    <label>{setting.label} <select name="{setting.name}">{modes}</select></label>
     """
 }

@@ -106,15 +106,16 @@ fn refuse_upload(status: u16, message: Str) -> Response {
 
 fn show(_: Anyone, request: Request, id: Str) -> Response {
   (upload, runs) = database.read(request, state => (state.upload(id), run_table(state, id)))
+  suggested = settings_form.suggested()
   layout.respond(200, upload.name, """
     <p>{upload.packet_count.with_noun("packet")}, uploaded {layout.date_and_time(upload.uploaded_at)}.
     <a href="/traces/{id}/original">Download the original</a></p>
     <h2>New run</h2>
-    {settings_form.suggested().html(id)}
+    {settings_form.for_run(id, suggested)}
     <h2>Smallest bursts for given rates</h2>
-    {settings_form.suggested().search_html(id, :bursts)}
+    {settings_form.for_search(id, :bursts, suggested)}
     <h2>Smallest rates for given bursts</h2>
-    {settings_form.suggested().search_html(id, :rates)}
+    {settings_form.for_search(id, :rates, suggested)}
     <h2>Runs</h2>
     {runs}
     <details><summary>Delete this trace</summary>
