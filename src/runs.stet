@@ -11,6 +11,7 @@ import ./marked_csv
 import ./paging { PacketNumber }
 import ./run_page
 import ./sent_fields
+import ./sent_settings
 import ./settings_form
 import ./state { database }
 
@@ -30,7 +31,7 @@ pub fn add_routes(edit router: http.Router<()>) {
 fn add(_: Anyone<NoLimit>, request: Request, id: Str, body: Body) -> Response {
   upload = database.read(request, state => state.upload(id))
   sent = sent_fields.in_body(request, body)
-  settings = settings_form.read_run(sent_fields.in_address(request), sent) catch mistake {
+  settings = sent_settings.read_run(sent_fields.in_address(request), sent) catch mistake {
     content: Html = "{layout.problem(mistake.message)}{settings_form.for_run(id, sent)}"
     return layout.respond(400, "New run of {upload.name}", content)
   }

@@ -5,6 +5,7 @@ import server/verbs { Verbs }
 import ./heavy
 import ./layout
 import ./sent_fields
+import ./sent_settings
 import ./setting { Search, fields_for }
 import ./settings_form
 import ./sizing { Finding, Findings, Stretch }
@@ -25,7 +26,7 @@ fn show(request: Request, id: Str, search: Search) -> Response {
   title = "Smallest {search.name} for {upload.name}"
   sent = sent_fields.in_address(request)
   own_form = settings_form.for_search(id, search, sent)
-  question = settings_form.read_search(sent, search) catch mistake {
+  question = sent_settings.read_search(sent, search) catch mistake {
     return layout.respond(400, title, "{layout.problem(mistake.message)}{own_form}")
   }
 

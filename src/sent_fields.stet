@@ -4,7 +4,7 @@ import error
 import multipart
 import url { Param }
 import server/http { Body, Request }
-import ./settings_form
+import ./sent_settings
 
 pub fn in_address(request: Request) -> List<Param> {
   url.parse_query(request.target().cut('?').1 else "")
@@ -35,7 +35,7 @@ fn with_files(form: multipart.Form) -> List<Param> {
   var fields = form.fields.all.map(((name, value)) => Param { name, value })
   for file in form.files {
     name = file.header.field_name
-    if settings_form.is_setting(name) { fail error.new(415, "a setting can't be sent as a file") }
+    if sent_settings.is_setting(name) { fail error.new(415, "a setting can't be sent as a file") }
     fields.push(Param { name, value: "" })
   }
 

@@ -59,8 +59,8 @@ test "a run's setting is sent once" {
   })
 }
 
-// Any of these values suits any of the others.
-table Setting     | value: Str {
+// Any of these values suits any of the others. The names are spelled again here, as a user would.
+table GoodField   | value: Str {
   committed_rate  | "4000000"
   committed_burst | "4000"
   peak_rate       | "8000000"
@@ -83,9 +83,9 @@ type Slip =
 type Fields = List<(Text, Text)>
 
 // Returns the fields for a run's address, and those for its body.
-fn fields_with(slips: Map<Setting, Slip>) -> (Fields, Fields) {
+fn fields_with(slips: Map<GoodField, Slip>) -> (Fields, Fields) {
   var address = Fields(), body = Fields()
-  for setting in Setting.all {
+  for setting in GoodField.all {
     name = "{setting.name}"
     value = "{setting.value}"
     match slips.get(setting) {
@@ -112,7 +112,7 @@ fn fields_with(slips: Map<Setting, Slip>) -> (Fields, Fields) {
 
 fn joined(fields: Fields) -> Text { fields.map(((name, value)) => "{name}={value}").join("&") }
 
-type FewSlips = List<(Setting, Slip)> where it.size <= 2
+type FewSlips = List<(GoodField, Slip)> where it.size <= 2
 
 test "whatever the slips, a run is saved with every setting that was sent, or isn't saved" (
   slips: FewSlips,

@@ -1,3 +1,6 @@
+import ./setting { fields_for }
+import ./settings_form { suggested }
+
 test "settings read back from their form" (settings: Settings) {
   expect settings_in(fields_for(settings)) == settings
 }
