@@ -12,6 +12,7 @@ import ./paging { PacketNumber }
 import ./run_page
 import ./sent_fields
 import ./sent_settings
+import ./setting_values { Mistake }
 import ./settings_form
 import ./state { database }
 
@@ -31,8 +32,8 @@ pub fn add_routes(edit router: http.Router<()>) {
 fn add(_: Anyone<NoLimit>, request: Request, id: Str, body: Body) -> Response {
   upload = database.read(request, state => state.upload(id))
   sent = sent_fields.in_body(request, body)
-  settings = sent_settings.read_run(sent_fields.in_address(request), sent) catch mistake {
-    content: Html = "{layout.problem(mistake.message)}{settings_form.for_run(id, sent)}"
+  settings = sent_settings.read_run(sent_fields.in_address(request), sent) catch Mistake(mistake) {
+    content: Html = "{layout.problem(mistake.message)}{settings_form.for_run(id, sent.fields)}"
     return layout.respond(400, "New run of {upload.name}", content)
   }
 

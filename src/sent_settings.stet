@@ -1,7 +1,9 @@
 // Checks the fields that a run or a search was sent, so that none is dropped without a word.
 // The spec functions spell the settings' names themselves, so that they check the table's too.
+import error
 import url { Param }
 import ./marker { Settings }
+import ./sent_fields { SentForm }
 import ./setting { Search, Setting }
 import ./setting_values { Mistake, question_in, settings_in }
 import ./sizing { Question }
@@ -22,23 +24,30 @@ spec fn is_kept_in(settings: Settings, field: Param) -> Bool {
   }
 }
 
-pub fn read_run(address: [Param], body: [Param]) -> Settings {
+pub fn read_run(address: [Param], body: SentForm) -> Settings {
   claim if succeeds {
-    address.is_empty() and every field in body { is_kept_in(result, field) }
+    address.is_empty() and every field in body.fields { is_kept_in(result, field) }
   }
 
-  check_names(body)
+  claim if succeeds { body.file_fields.is_empty() }
+
+  if body.file_fields.any(name => is_setting(name)) {
+    fail error.new(415, "a setting can't be sent as a file")
+  }
+
+  check_names(body.fields)
+  if body.file_fields.first() is some(name) { fail no_such_setting(name) }
   if address.first() is some(field) {
     fail Mistake {
       message: "A run's address can't have “{field.name}”. Send its settings in the form.",
     }
   }
 
-  for field in body {
-    if Setting.from_name(field.name) is some(setting) { check_sent_once(body, setting) }
+  for field in body.fields {
+    if Setting.from_name(field.name) is some(setting) { check_sent_once(body.fields, setting) }
   }
 
-  settings_in(body)
+  settings_in(body.fields)
 }
 
 // Whether the answer to `question` holds for this field, or finds a value in its place.
@@ -77,8 +86,12 @@ pub fn read_search(sent: [Param], search: Search) -> Question {
 
 fn check_names(sent: [Param]) {
   if sent.first_where(field => not is_setting(field.name)) is some(field) {
-    fail Mistake { message: "There's no setting called “{field.name}”." }
+    fail no_such_setting(field.name)
   }
+}
+
+fn no_such_setting(name: Str) -> Mistake {
+  Mistake { message: "There's no setting called “{name}”." }
 }
 
 fn check_sent_once(sent: [Param], setting: Setting) {
@@ -93,6 +106,6 @@ fn check_sent_once(sent: [Param], setting: Setting) {
   }
 }
 
-pub fn is_setting(name: Str) -> Bool { Setting.from_name(name) is not none }
+fn is_setting(name: Str) -> Bool { Setting.from_name(name) is not none }
 
 fn is_start(name: Str) -> Bool { Setting.from_name(name)?.kind == :start }

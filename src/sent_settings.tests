@@ -1,7 +1,7 @@
 // What a run is sent, and how a mistake in it is refused. searches.tests has the same for searches.
 import multipart
 import url
-import server/scenarios { anonymous }
+import server/scenarios { Reply, anonymous }
 import ./helpers {
   colors_of, form_in, form_on, get, post_form, post_run, problem_in, rows_of, run_of, sample, saved,
   slow_link, starting, trace_a, usual, with_server,
@@ -153,16 +153,6 @@ test "a run's settings have to be a form's text" {
   })
 }
 
-test "a value that isn't UTF-8 is a mistake like any other in a multipart form" {
-  with_server(() => {
-    form = multipart.encode([:field("committed_rate", "~")])
-    refused = anonymous()
-      .with_header("content-type", form.content_type)
-      .call_with_bytes("POST", "{saved(trace_a)}/runs", form.body.replace("~", [0xff]))
-    expect refused.status() == 400 and problem_in(refused).starts_with("The committed rate must")
-  })
-}
-
 test "a run's mistakes are reported in order: a name, the address, a repeat and then a value" {
   with_server(() => {
     trace = saved(trace_a)
@@ -199,5 +189,30 @@ test "a setting that's sent as a file is refused first, and another file after t
     expect problem_in(as_file) == "a setting can&#39;t be sent as a file"
     expect problem_in(post_form(runs, [file, :field("y", "1")])).contains("“y”")
     expect problem_in(post_form(runs, [file, :field("mode", "aware")])).contains("“trace”")
+  })
+}
+
+// Sends the parts with a byte that isn't UTF-8 in place of each ~.
+fn post_with_bad_bytes(path: Str, parts: [multipart.Part]) -> Reply {
+  form = multipart.encode(parts)
+  anonymous()
+    .with_header("content-type", form.content_type)
+    .call_with_bytes("POST", path, form.body.replace("~", [0xff]))
+}
+
+test "a value that isn't UTF-8 is a mistake like any other in a multipart form" {
+  with_server(() => {
+    refused = post_with_bad_bytes("{saved(trace_a)}/runs", [:field("committed_rate", "~")])
+    expect refused.status() == 400 and problem_in(refused).starts_with("The committed rate must")
+  })
+}
+
+test "beside a file, a value that isn't UTF-8 is refused first, and with no form" {
+  with_server(() => {
+    runs = "{saved(trace_a)}/runs"
+    refused =
+      post_with_bad_bytes(runs, [:file("mode", "a.txt", "", "blind"), :field("peak_rate", "~")])
+    expect refused.status() == 400 and problem_in(refused).contains("UTF-8")
+    expect form_in(refused.body, runs) is none
   })
 }
