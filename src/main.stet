@@ -15,10 +15,14 @@ import ./layout
 import ./runs
 import ./searches
 import ./state { database }
-import ./traces
+import ./trace_list
+import ./trace_page
+import ./uploads
 
 fn add_routes(edit router: http.Router<()>) {
-  traces.add_routes(edit router)
+  trace_list.add_routes(edit router)
+  uploads.add_routes(edit router)
+  trace_page.add_routes(edit router)
   runs.add_routes(edit router)
   compare.add_routes(edit router)
   searches.add_routes(edit router)
@@ -29,7 +33,7 @@ fn add_routes(edit router: http.Router<()>) {
 pub fn main() { serve() }
 
 // HOSTS lists the names that the server answers to, and DATA is the folder for its data.
-pub fn serve(files: attachments.Options = traces.file_limits) {
+pub fn serve(files: attachments.Options = uploads.file_limits) {
   system.private_file_modes()  // so that this machine's other users can't read what it saves
   host = settings.host("HOST") else "127.0.0.1"
   port = settings.port("PORT") else 8080

@@ -1,0 +1,100 @@
+// The route that uploads a trace, and its form.
+import markup
+import multipart
+import streams
+import server/attachments
+import server/http { Anyone, NoLimit, Request, Response }
+import server/rules
+import server/verbs { Verbs }
+import ./heavy
+import ./layout
+import ./state { database, Name }
+import ./trace { Trace }
+import ./trace_file
+
+// There are no accounts, so all uploads count against one quota.
+const quota_owner = "bench"
+const quota_bytes = 1 << 30
+const max_traces = 100_000
+
+pub const file_limits = attachments.Options {
+  max_bytes_per_owner: quota_bytes,
+  max_files_per_owner: max_traces,
+}
+
+// Room for the rest of a form that has the largest trace.
+const form_overhead = 65_536
+
+pub fn add_routes(edit router: http.Router<()>) {
+  options = http.Options { ..heavy.options(), max_body: trace_file.max_bytes + form_overhead }
+  router.with(options, group => group.write("POST /traces", add))
+}
+
+fn add(_: Anyone<NoLimit>, request: Request, form: multipart.Form) -> Response {
+  sent = form.file("trace") else return refuse_upload(400, "Choose a trace file.")
+  name = Name.of(sent.header.client_file_name)
+    else return refuse_upload(400, "The file's name can have at most 255 characters.")
+  if sent.content.size > trace_file.max_bytes {
+    return refuse_upload(413, "A trace file can have at most {trace_file.max_bytes >> 20} MiB.")
+  }
+
+  heavy.in_turn(() => match request.compute(() => examine(sent.content)) {
+    :valid(trace) => {
+      id = save(name, sent.content, trace) catch failure {
+        limit = match failure.code {
+          "over_quota" => "All uploaded files together can take {quota_bytes >> 30} GiB."
+          "too_many_files" => "The bench holds at most {max_traces.with_commas()} traces."
+          else => fail failure
+        }
+
+        return refuse_upload(failure.status, "{limit} Delete a trace to make room.")
+      }
+
+      http.redirect("/traces/{id}")
+    }
+    :invalid(invalid) => refuse_upload(400, invalid.message())
+  })
+}
+
+type Examined = valid(Frozen<Trace>) | invalid(trace_file.Invalid)
+
+fn examine(contents: [u8]) -> Examined {
+  trace = trace_file.parse(contents) catch invalid { return :invalid(invalid) }
+  :valid(Frozen.of(trace))
+}
+
+// Saves the file and its packets in one change, and returns the new trace's id.
+fn save(name: Name, contents: [u8], trace: Trace) -> Text {
+  var at: Size = 0
+  attachments.create(
+    rules.no_caller(),
+    quota_owner,
+    database.upload_folder(),
+    trace_file.max_bytes,
+    () => streams.next_from(contents, edit at),
+    database,
+    (state, tx, file) => {
+      id = tx.new_id()
+      state.add_trace(id, name, file, trace, tx.now)
+      id
+    },
+  )
+}
+
+fn refuse_upload(status: u16, message: Str) -> Response {
+  layout.respond(status, "The trace wasn't saved", "{layout.problem(message)}{upload_form()}")
+}
+
+pub fn upload_form() -> Html {
+  """
+    <form class="panel" method="post" action="/traces" enctype="multipart/form-data">
+    <label>Trace file <input type="file" name="trace" required></label>
+    <button>Upload</button>
+    </form>
+    <p>Write a line for each packet, in the order that they arrived, and save the file as UTF-8 or ASCII.
+    A trace can have {trace_file.max_packets.with_commas()} packets, and {trace_file.max_bytes >> 20} MiB.</p>
+    <pre># time in nanoseconds, size in bytes, optional color
+    0       1500
+    120000  64    yellow</pre>
+    """
+}
