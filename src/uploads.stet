@@ -1,4 +1,5 @@
 // The route that uploads a trace, and its form.
+import error
 import markup
 import multipart
 import streams
@@ -30,32 +31,42 @@ pub fn add_routes(edit router: http.Router<()>) {
   router.with(options, group => group.write("POST /traces", add))
 }
 
+// Why an upload wasn't saved. It's shown above the upload form, unlike any other failure.
+type Refusal { status: u16, message: Text }
+
 fn add(_: Anyone<NoLimit>, request: Request, form: multipart.Form) -> Response {
-  sent = form.file("trace") else return refuse_upload(400, "Choose a trace file.")
-  name = Name.of(sent.header.client_file_name)
-    else return refuse_upload(400, "The file's name can have at most 255 characters.")
-  if sent.content.size > trace_file.max_bytes {
-    return refuse_upload(413, "A trace file can have at most {trace_file.max_bytes >> 20} MiB.")
+  id = accept(request, form) catch Refusal(refusal) {
+    content: Html = "{layout.problem(refusal.message)}{upload_form()}"
+    return layout.respond(refusal.status, "The trace wasn't saved", content)
   }
 
-  heavy.in_turn(() => match request.compute(() => examine(sent.content)) {
-    :valid(trace) => {
-      id = save(name, sent.content, trace) catch failure {
-        limit = match failure.code {
-          "over_quota" => "All uploaded files together can take {quota_bytes >> 30} GiB."
-          "too_many_files" => "The bench holds at most {max_traces.with_commas()} traces."
-          else => fail failure
-        }
-
-        return refuse_upload(failure.status, "{limit} Delete a trace to make room.")
-      }
-
-      http.redirect("/traces/{id}")
-    }
-    :invalid(invalid) => refuse_upload(400, invalid.message())
-  })
+  http.redirect("/traces/{id}")
 }
 
+// Returns the new trace's id.
+fn accept(request: Request, form: multipart.Form) -> Text {
+  sent = form.file("trace") else fail Refusal { status: 400, message: "Choose a trace file." }
+  name = Name.of(sent.header.client_file_name)
+    else fail Refusal { status: 400, message: "The file's name can have at most 255 characters." }
+  if sent.content.size > trace_file.max_bytes {
+    fail Refusal {
+      status: 413,
+      message: "A trace file can have at most {trace_file.max_bytes >> 20} MiB.",
+    }
+  }
+
+  heavy.in_turn(() => save(name, sent.content, parse(request, sent.content)))
+}
+
+fn parse(request: Request, contents: [u8]) -> Frozen<Trace> {
+  match request.compute(() => examine(contents)) {
+    :valid(trace) => trace
+    :invalid(invalid) => fail Refusal { status: 400, message: invalid.message() }
+  }
+}
+
+// Work that's passed to `request.compute` can only fail with an error.Error, so a bad file has to
+// come back as a value. The trace is Frozen so that it isn't copied on the way.
 type Examined = valid(Frozen<Trace>) | invalid(trace_file.Invalid)
 
 fn examine(contents: [u8]) -> Examined {
@@ -78,11 +89,19 @@ fn save(name: Name, contents: [u8], trace: Trace) -> Text {
       state.add_trace(id, name, file, trace, tx.now)
       id
     },
-  )
+  ) catch failure {
+    limit = limit_met(failure) else fail failure
+    fail Refusal { status: failure.status, message: "{limit} Delete a trace to make room." }
+  }
 }
 
-fn refuse_upload(status: u16, message: Str) -> Response {
-  layout.respond(status, "The trace wasn't saved", "{layout.problem(message)}{upload_form()}")
+// Returns the limit that a full bench has met, or none if the save failed for another reason.
+fn limit_met(failure: error.Error) -> Text? {
+  match failure.code {
+    "over_quota" => "All uploaded files together can take {quota_bytes >> 30} GiB."
+    "too_many_files" => "The bench holds at most {max_traces.with_commas()} traces."
+    else => none
+  }
 }
 
 pub fn upload_form() -> Html {
