@@ -4,7 +4,6 @@
 import cores
 import settings
 import system
-import server/attachments
 import server/auth
 import server/config
 import server/http
@@ -33,7 +32,7 @@ fn add_routes(edit router: http.Router<()>) {
 pub fn main() { serve() }
 
 // HOSTS lists the names that the server answers to, and DATA is the folder for its data.
-pub fn serve(files: attachments.Options = uploads.file_limits) {
+pub fn serve(limits: uploads.Limits = uploads.default_limits) {
   system.private_file_modes()  // so that this machine's other users can't read what it saves
   host = settings.host("HOST") else "127.0.0.1"
   port = settings.port("PORT") else 8080
@@ -41,7 +40,8 @@ pub fn serve(files: attachments.Options = uploads.file_limits) {
 
   // Check the settings first, since opening the data may upgrade it, and that can't be undone.
   http_config.validate(host)
-  with saved_state.Store = saved_state_disk.open(database, saved_state.Options { files }) {
+  with saved_state.Store = saved_state_disk.open(database, saved_state.Options { files: limits }),
+      settings.Given = settings.give(limits) {
     cores.each(config.core_count(port), _ => {
       http.serve(
         host,

@@ -2,6 +2,7 @@
 import error
 import markup
 import multipart
+import settings
 import streams
 import server/attachments
 import server/http { Anyone, NoLimit, Request, Response }
@@ -15,13 +16,14 @@ import ./trace_file
 
 // There are no accounts, so all uploads count against one quota.
 const quota_owner = "bench"
-const quota_bytes = 1 << 30
-const max_traces = 100_000
 
-pub const file_limits = attachments.Options {
-  max_bytes_per_owner: quota_bytes,
-  max_files_per_owner: max_traces,
-}
+const gib = 1 << 30
+
+// How much a bench holds, with one file for each trace. `serve` gives the same value to the store,
+// which enforces it, and to this route, whose messages quote it.
+pub type Limits = attachments.Options
+
+pub const default_limits = Limits { max_bytes_per_owner: gib, max_files_per_owner: 100_000 }
 
 // Room for the rest of a form that has the largest trace.
 const form_overhead = 65_536
@@ -90,18 +92,22 @@ fn save(name: Name, contents: [u8], trace: Trace) -> Text {
       id
     },
   ) catch failure {
-    limit = limit_met(failure) else fail failure
+    limit = limit_met(failure, settings.Given<Limits>.get()) else fail failure
     fail Refusal { status: failure.status, message: "{limit} Delete a trace to make room." }
   }
 }
 
 // Returns the limit that a full bench has met, or none if the save failed for another reason.
-fn limit_met(failure: error.Error) -> Text? {
+fn limit_met(failure: error.Error, limits: Limits) -> Text? {
   match failure.code {
-    "over_quota" => "All uploaded files together can take {quota_bytes >> 30} GiB."
-    "too_many_files" => "The bench holds at most {max_traces.with_commas()} traces."
+    "over_quota" => "All uploaded files together can take {size_text(limits.max_bytes_per_owner)}."
+    "too_many_files" => "The bench holds at most {limits.max_files_per_owner.with_noun("trace")}."
     else => none
   }
+}
+
+fn size_text(bytes: Size) -> Text {
+  if bytes % gib == 0 { "{bytes / gib} GiB" } else { bytes.with_noun("byte") }
 }
 
 pub fn upload_form() -> Html {

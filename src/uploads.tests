@@ -1,6 +1,5 @@
 // Uploading a trace, and the limits on what the bench holds.
 import multipart
-import server/attachments
 import server/scenarios { Reply, anonymous, power_loss, start }
 import ./helpers {
   get, post_delete, post_form, problem_in, rows_of, run_of, sample, saved, slow_link, trace_a,
@@ -119,11 +118,16 @@ test "whatever fails during an upload, a trace that's listed is whole" {
   })
 }
 
-// It holds three traces, or 20 bytes, though its messages give the real limits.
+test "a real bench's limits are given as 1 GiB and 100,000 traces" {
+  expect limit_met(error.new(403, code: "over_quota"), default_limits)
+    == "All uploaded files together can take 1 GiB."
+  expect limit_met(error.new(507, code: "too_many_files"), default_limits)
+    == "The bench holds at most 100,000 traces."
+  expect limit_met(error.new(507, code: "full"), default_limits) is none
+}
+
 fn serve_small_bench() -> u8 {
-  main.serve(attachments.Options { max_bytes_per_owner: 20, max_files_per_owner: 3 }) catch _ {
-    return 1
-  }
+  main.serve(Limits { max_bytes_per_owner: 20, max_files_per_owner: 3 }) catch _ { return 1 }
 
   0
 }
@@ -134,8 +138,7 @@ test "a bench that's full of traces gives its limit, and a delete makes room" {
     for _ in 0..2 { expect upload("one.txt", "0 1").status() == 303 }
     refused = upload("one.txt", "0 1")
     expect refused.status() == 507 and not refused.contains("too_many_files")
-    expect problem_in(refused)
-      == "The bench holds at most 100,000 traces. Delete a trace to make room."
+    expect problem_in(refused) == "The bench holds at most 3 traces. Delete a trace to make room."
     expect has_upload_form_below_problem(refused)
     expect post_delete(oldest).status() == 303 and upload("one.txt", "0 1").status() == 303
   })
@@ -164,7 +167,12 @@ test "whichever limit an upload meets, it's told that limit and how to make room
         continue
       }
 
-      (status, limit) = if is_over_bytes { (403, "1 GiB") } else { (507, "100,000 traces") }
+      (status, limit) = if is_over_bytes {
+        (403, "take 20 bytes")
+      } else {
+        (507, "at most 3 traces")
+      }
+
       expect reply.status() == status and has_upload_form_below_problem(reply)
       expect problem_in(reply).ends_with("{limit}. Delete a trace to make room.")
     }
