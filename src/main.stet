@@ -10,6 +10,7 @@ import server/http
 import server/saved_state
 import server/saved_state_disk
 import ./compare
+import ./downloads
 import ./layout
 import ./runs
 import ./searches
@@ -23,6 +24,7 @@ fn add_routes(edit router: http.Router<()>) {
   uploads.add_routes(edit router)
   trace_page.add_routes(edit router)
   runs.add_routes(edit router)
+  downloads.add_routes(edit router)
   compare.add_routes(edit router)
   searches.add_routes(edit router)
   router.health("/healthz", () => true)

@@ -1,7 +1,9 @@
 // The marked trace, as CSV.
 import csv
+import error
 import ./marker { Mark, Marker, Settings }
-import ./trace { Packet, Trace }
+import ./state { Batch }
+import ./trace { Packet }
 
 const chunk_bytes = 32_768
 
@@ -17,31 +19,31 @@ const headings: List<Text> = [
   "peak_after",
 ]
 
-// The largest CSV is over 130 MB, so it's written a chunk at a time, and never held whole.
-pub type Writer { marker: Marker, sheet: csv.Writer, packets_written: Size = 0 }
-
-// Every cell is a number or a color, so none could run as a spreadsheet's formula.
-pub fn Writer.new(settings: Settings) -> Writer {
+// Passes `add` the CSV a chunk at a time. It asks `batch_at` for batches, from position 0, until it
+// has had all of the trace's packets. It panics if they're out of order.
+pub fn write(
+  settings: Settings,
+  packet_count: Size,
+  batch_at: fn(Int) -> Batch fails error.Error,
+  add: fn([u8]) fails error.Error,
+) {
+  // Every cell is a number or a color, so none could run as a spreadsheet's formula.
   var sheet = csv.Writer.for_programs(',')
   sheet.write_row(headings)
-  Writer { marker: Marker(settings), sheet }
-}
 
-// Passes `add` the text for the trace's next packets.
-pub fn Writer.write<E>(edit self, packets: [Packet], add: fn([u8]) fails E) fails E {
-  for packet in packets {
-    if @sheet.pending_bytes() >= chunk_bytes { add(@sheet.take_text()) }
-    @packets_written += 1
-    add_row(edit @sheet, @packets_written, packet, @marker.mark_next(packet))
+  var marker = Marker(settings), written = 0, position = 0
+  while written < packet_count {
+    for packet in batch_at(position).packets {
+      if sheet.pending_bytes() >= chunk_bytes { add(sheet.take_text()) }
+      written += 1
+      add_row(edit sheet, written, packet, marker.mark_next(packet))
+    }
+
+    position += 1
   }
 
-  add(@sheet.take_text())
-}
-
-pub fn size_of(trace: Trace, settings: Settings) -> Size {
-  var writer = Writer(settings), size: Size = 0
-  writer.write(trace.packets, chunk => size += chunk.size)
-  size
+  if written != packet_count { panic("a trace is saved whole") }
+  add(sheet.take_text())
 }
 
 fn add_row(edit sheet: csv.Writer, number: Int, packet: Packet, mark: Mark) {

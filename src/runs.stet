@@ -1,13 +1,10 @@
 // The routes that make and show runs.
-import csv
 import markup
 import server/http { Anyone, Body, NoLimit, Request, Response }
 import server/rules
-import server/sheets
 import server/verbs { Verbs }
 import ./heavy
 import ./layout
-import ./marked_csv
 import ./paging { PacketNumber }
 import ./run_page
 import ./sent_fields
@@ -21,12 +18,6 @@ pub fn add_routes(edit router: http.Router<()>) {
     group.write("POST /traces/:id/runs", add)
     group.read("GET /traces/:id/runs/:number", show)
   })
-
-  // A download takes as long as its client needs.
-  router.with(
-    http.Options { ..heavy.options(), time_limit: forever },
-    group => group.stream("GET /traces/:id/runs/:number/marked.csv", download),
-  )
 }
 
 fn add(_: Anyone<NoLimit>, request: Request, id: Str, body: Body) -> Response {
@@ -61,19 +52,4 @@ fn show(_: Anyone, request: Request, id: Str, number: Int, position: Position) -
       {results}
       """,
   )
-}
-
-// While it waits for its client, this holds no turn, and only one batch of packets.
-fn download(_: Anyone, edit out: http.Stream, request: Request, id: Str, number: Int) {
-  (upload, run) = database.read(request, state => (state.upload(id), state.run(id, number)))
-  size = heavy.with_trace(request, id, loaded => marked_csv.size_of(loaded.trace, run.settings))
-  head = sheets.download("{upload.name}-run-{number}.csv", csv.Writer.for_programs(','))
-  out.send_with(head, to => {
-    to.set_length(size)  // so that even over HTTP/1.0, a part can't pass for the whole
-    var writer = marked_csv.Writer(run.settings), position = 0
-    while database.read(request, state => state.batch(id, position)) is some(batch) {
-      writer.write(batch.packets, chunk => to.add(chunk))
-      position += 1
-    }
-  })
 }

@@ -85,10 +85,12 @@ pub fn State.trace(self, id: Str) -> Trace {
   trace
 }
 
-// Returns none past the trace's last batch, and fails if there's no such trace.
-pub fn State.batch(self, id: Str, position: Int) -> Batch? {
+// The caller has to stop at the trace's last batch.
+pub fn State.batch(self, id: Str, position: Int) -> Batch {
+  claim succeeds == @traces.has(id)
+
   _ = @upload(id)
-  @batches.get((id, position))
+  @batches.get((id, position)) else panic("no batch is missing")
 }
 
 pub fn State.run(self, trace_id: Str, number: Int) -> Run {
