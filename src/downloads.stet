@@ -23,7 +23,7 @@ pub fn add_routes(edit router: http.Router<()>) {
 fn download(_: Anyone, edit out: http.Stream, request: Request, id: Str, number: Int) {
   (upload, run) = database.read(request, state => (state.upload(id), state.run(id, number)))
   size = heavy.in_turn(() => database.read(request, state => measure(state, id, run.settings)))
-  head = http.bytes(200, sheets.content_type, []).as_attachment("{upload.name}-run-{number}.csv")
+  head = http.user_file_download(sheets.content_type, "{upload.name}-run-{number}.csv", body: [])
 
   // While this waits for its client, it holds no turn, and only one batch of packets.
   out.send_with(head, to => {

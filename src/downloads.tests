@@ -24,6 +24,15 @@ test "the marked trace downloads as CSV" {
   })
 }
 
+test "a CSV is sandboxed, and isn't cached" {
+  with_server(() => {
+    reply = get("{run_of(saved(sample), slow_link("blind"))}/marked.csv")
+    expect reply.header("content-security-policy") == "sandbox; default-src 'none'"
+    expect reply.header("cache-control") == "private, no-store"
+    expect reply.header("referrer-policy") == "no-referrer"
+  })
+}
+
 test "several runs can be downloaded at once" {
   with_server(() => {
     trace = saved(sample)
