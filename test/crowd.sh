@@ -3,40 +3,34 @@ set -e
 # With 1 GB, the largest requests all succeed, four at once and in any mix, while slow clients are reading
 # each of the largest downloads. Those arrive whole, and one whose trace is deleted can't pass for whole.
 
-fail() { echo "$1" >&2; exit 1; }
+. "$(dirname "$0")/helpers.sh"
+trap 'touch hurry; clean_up' EXIT
+start_server env STET_MEMORY=1G
 
-DATA=data STET_MEMORY=1G timeout 300 "$PROGRAM" >>log 2>&1 &
-server=$!
-trap 'touch hurry; kill $server 2>/dev/null || true; wait; rm -rf data' EXIT
-curl -fs --retry 30 --retry-connrefused --retry-delay 1 -o /dev/null "$URL/healthz"
-
-most=9223372036854775807
-settings="committed_rate=$most&committed_burst=$most&peak_rate=$most&peak_burst=$most&mode=blind"
-awk 'BEGIN { for (i = 0; i < 1000000; i++) printf "9223372036%09d 42949 yellow\n", i }' >widest.txt
-
-call() { curl -fsS -o /dev/null -w '%{redirect_url}' "$@"; }
-trace=$(call -F trace=@widest.txt "$URL/traces")
-for _ in $(seq 8); do call -d "$settings" "$trace/runs" >/dev/null; done
+print_widest_trace >widest.txt
+upload 303 widest.txt
+trace=$location
+for _ in $(seq 8); do call 303 -d "$widest_settings" "$trace/runs"; done
 
 kinds="upload run page comparison bursts rates"
 request() {
   case $1 in
-    upload) call -F trace=@widest.txt "$URL/traces" ;;
-    run) call -d "$settings" "$trace/runs" ;;
-    page) call "$trace/runs/1" ;;
-    comparison) call "$trace/compare?run=1&run=2&run=3&run=4&run=5&run=6&run=7&run=8" ;;
-    bursts) call "$trace/smallest-bursts?$settings" ;;
-    rates) call "$trace/smallest-rates?$settings" ;;
-  esac >/dev/null
+    upload) upload 303 widest.txt ;;
+    run) call 303 -d "$widest_settings" "$trace/runs" ;;
+    page) call 200 "$trace/runs/1" ;;
+    comparison) call 200 "$trace/compare?$eight_runs" ;;
+    bursts) call 200 "$trace/smallest-bursts?$widest_settings" ;;
+    rates) call 200 "$trace/smallest-rates?$widest_settings" ;;
+  esac
 }
 
 at_once() {
   callers=
   for kind in "$@"; do
-    request "$kind" &
+    (reply=$(mktemp reply.XXXXXX); request "$kind") &
     callers="$callers $!"
   done
-  for caller in $callers; do wait $caller || fail "one of these failed: $*"; done
+  all_succeed $callers || fail "one of these failed: $*"
 }
 
 # Copies its input at about 100 kB/s, until there's a file called `hurry`.
@@ -49,8 +43,6 @@ await_start() {
   for _ in $(seq 150); do [ -s "$1" ] || sleep 0.2; done
   [ -s "$1" ] || fail "the download of $1 didn't begin"
 }
-
-is_whole() { sha256sum "$1" | grep -q b75a53fc66f715e2d51078cc0f241e326a2c8a12c92fb4a65cae8371be9bc6f9; }
 
 readers=
 for reader in 1 2 3 4; do
@@ -70,7 +62,7 @@ touch hurry
 wait $readers
 for reader in 1 2 3 4; do
   cmp "original-$reader" widest.txt
-  is_whole "csv-$reader" || fail "the download of csv-$reader wasn't whole"
+  is_widest_csv <"csv-$reader" || fail "the download of csv-$reader wasn't whole"
 done
 rm csv-* original-* hurry
 
@@ -82,9 +74,9 @@ for version in 1.0 1.1; do
   await_start "csv-$version"
 done
 
-call -X POST "$trace/delete" >/dev/null
+call 303 -X POST "$trace/delete"
 touch hurry
 wait $readers
 for version in 1.0 1.1; do
-  [ -e "failed-$version" ] || is_whole "csv-$version" || fail "a part passed for the whole over HTTP/$version"
+  [ -e "failed-$version" ] || is_widest_csv <"csv-$version" || fail "a part passed for the whole over HTTP/$version"
 done

@@ -2,12 +2,8 @@
 set -e
 # Searches the largest trace on the built server, four requests at once, and each may take 5 s.
 
-fail() { echo "$1" >&2; exit 1; }
-
-DATA=data timeout 300 "$PROGRAM" >>log 2>&1 &
-server=$!
-trap 'kill $server 2>/dev/null || true; wait' EXIT
-curl -fs --retry 30 --retry-connrefused --retry-delay 1 -o /dev/null "$URL/healthz"
+. "$(dirname "$0")/helpers.sh"
+start_server
 
 # The slowest trace to search. Its colors have no pattern, and only its last three packets can find a
 # bucket short, so every rate that's tried takes a pass over all of it.
@@ -21,7 +17,8 @@ awk 'BEGIN {
   print "1800002000000000007 3000000000"
   print "1800002000000000018 3000000000 yellow"
 }' >largest.txt
-trace=$(curl -fsS -o /dev/null -w '%{redirect_url}' -F trace=@largest.txt "$URL/traces")
+upload 303 largest.txt
+trace=$location
 
 search() { curl -fsS --max-time 5 -w "$1: %{time_total} s\n" -o "$1" "$trace/$2"; }
 rates="smallest-rates?committed_burst=4000000000&peak_burst=4000000000"
@@ -30,7 +27,7 @@ search aware-rates "$rates&mode=aware" & first=$!
 search blind-rates "$rates&mode=blind" & second=$!
 search aware-bursts "$bursts&mode=aware" & third=$!
 search blind-bursts "$bursts&mode=blind" & fourth=$!
-for job in $first $second $third $fourth; do wait $job || fail "a search failed, or took over 5 s"; done
+all_succeed $first $second $third $fourth || fail "a search failed, or took over 5 s"
 
 # The bytes before the last time, over 2,000 s. The arguments are the colors that don't need the bucket.
 load() {

@@ -2,24 +2,8 @@
 set -e
 # Runs the largest trace through each route of the built server, and checks its marks against awk's.
 
-fail() { echo "$1" >&2; exit 1; }
-
-# The first argument is the status that's wanted, and the rest are for curl. The body goes to `reply`.
-call() {
-  wanted=$1; shift
-  set -- $(curl -sS -o reply -w '%{http_code} %{redirect_url}' "$@")
-  [ "$1" = "$wanted" ] || fail "got $1 instead of $wanted: $(tail -n 8 reply)"
-  location=$2
-}
-
-start() {
-  DATA=data timeout 300 "$PROGRAM" >>log 2>&1 &
-  server=$!
-  curl -fs --retry 30 --retry-connrefused --retry-delay 1 -o /dev/null "$URL/healthz"
-}
-
-trap 'kill $server 2>/dev/null || true' EXIT
-start
+. "$(dirname "$0")/helpers.sh"
+start_server
 
 # A million packets in bursts, and then a comment that fills the file to exactly 32 MiB.
 awk 'BEGIN {
@@ -32,12 +16,12 @@ awk 'BEGIN {
 { cat packets.txt; head -c $((33554432 - $(wc -c <packets.txt))) /dev/zero | tr '\0' '#'; } >largest.txt
 
 { cat largest.txt; echo; } >too-large.txt
-call 413 -F trace=@too-large.txt "$URL/traces"
+upload 413 too-large.txt
 { cat packets.txt; echo "9000000000000000 64"; } >too-many.txt
-call 400 -F trace=@too-many.txt "$URL/traces"
+upload 400 too-many.txt
 grep -q "Line 1000001: a trace can have at most" reply
 
-call 303 -F trace=@largest.txt "$URL/traces"
+upload 303 largest.txt
 trace=$location
 for run in 1 2 3 4 5 6 7 8; do
   call 303 "$trace/runs" \
@@ -46,15 +30,14 @@ done
 call 303 "$trace/runs" -d "committed_start=7&peak_start=150" \
   -d "committed_rate=5000003&committed_burst=9000&peak_rate=12000007&peak_burst=20000&mode=aware"
 
-kill $server
-wait $server
-start
+stop_server
+start_server
 
 call 200 "$trace/original"
 cmp reply largest.txt
 call 200 "$trace/runs/5?from=1000000"
 grep -q "Packets 1,000,000 to 1,000,000 of 1,000,000" reply
-call 200 "$trace/compare?run=1&run=2&run=3&run=4&run=5&run=6&run=7&run=8&only_differences=true"
+call 200 "$trace/compare?$eight_runs&only_differences=true"
 
 # Run 5's rows, with the committed and peak starts in the arguments. These buckets count in
 # eight-billionths of a byte. Each number stays below 2^53, so awk is exact.
@@ -100,11 +83,9 @@ call 303 -X POST "$trace/delete"
 call 404 "$trace"
 
 # The widest rows make the largest CSV.
-most=9223372036854775807
-awk 'BEGIN { for (i = 0; i < 1000000; i++) printf "9223372036%09d 42949 yellow\n", i }' >widest.txt
-call 303 -F trace=@widest.txt "$URL/traces"
-call 303 "$location/runs" \
-  -d "committed_rate=$most&committed_burst=$most&peak_rate=$most&peak_burst=$most&mode=aware"
+print_widest_trace >widest.txt
+upload 303 widest.txt
+call 303 "$location/runs" -d "$highest&mode=aware"
 call 200 "$location/marked.csv"
 [ "$(tail -n 1 reply | tr -d '\r')" = "1000000,9223372036000999999,42949,yellow,yellow,$most,$most,$most,$((most - 42949))" ] ||
   fail "the widest CSV ends with $(tail -n 1 reply)"

@@ -7,29 +7,11 @@ if [ "$(df -Pk . | awk 'NR == 2 { print $4 }')" -lt 3000000 ]; then
   exit 0
 fi
 
-fail() { echo "$1" >&2; exit 1; }
-
-# The first argument is the status that's wanted, and the rest are for curl. The body goes to `reply`.
-call() {
-  wanted=$1; shift
-  set -- $(curl -sS -o reply -w '%{http_code} %{redirect_url}' "$@")
-  [ "$1" = "$wanted" ] || fail "got $1 instead of $wanted: $(tail -n 8 reply)"
-  location=$2
-}
-
-upload() { call "$1" -F "trace=@$2" "$URL/traces"; }
-
-start() {
-  DATA=data timeout 300 "$PROGRAM" >>log 2>&1 &
-  server=$!
-  curl -fs --retry 30 --retry-connrefused --retry-delay 1 -o /dev/null "$URL/healthz"
-}
+. "$(dirname "$0")/helpers.sh"
+start_server
 
 # Prints a trace of one packet, with a comment that fills it to the given size.
 trace_of() { printf '0 1'; head -c $(($1 - 3)) /dev/zero | tr '\0' '#'; }
-
-trap 'kill $server 2>/dev/null || true; wait; rm -rf data' EXIT
-start
 
 trace_of 33554432 >32-mib.txt
 trace_of 33554429 >3-short.txt
@@ -53,9 +35,8 @@ statuses=$(sort status-* | tr '\n' ' ')
 [ "$statuses" = "303 403 403 " ] || fail "the three callers got $statuses"
 
 # A restart doesn't forget what's used, no refused trace is listed, and a full bench still runs traces.
-kill $server
-wait $server
-start
+stop_server
+start_server
 upload 403 3-bytes.txt
 call 200 "$URL/"
 [ "$(grep -o 'href="/traces/' reply | wc -l)" -eq 33 ] || fail "33 traces should be listed"

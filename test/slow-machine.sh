@@ -8,24 +8,9 @@ if ! command -v valgrind >/dev/null; then
   exit 0
 fi
 
-fail() { echo "$1" >&2; exit 1; }
-
-# The first argument is the status that's wanted, and the rest are for curl. The body goes to `reply`.
-call() {
-  wanted=$1; shift; asked=$*
-  set -- $(curl -sS -o reply -w '%{http_code} %{redirect_url}' "$@")
-  [ "$1" = "$wanted" ] || fail "$asked: got $1 instead of $wanted: $(grep problem.*alert reply)"
-  location=$2
-}
-
-start() {
-  DATA=data timeout 300 valgrind -q --tool=none --fair-sched=yes "$PROGRAM" >>log 2>&1 &
-  server=$!
-  curl -fs --retry 60 --retry-connrefused --retry-delay 1 -o /dev/null "$URL/healthz"
-}
-
-trap 'kill $server 2>/dev/null || true; wait' EXIT
-start
+. "$(dirname "$0")/helpers.sh"
+start_slowly() { start_server valgrind -q --tool=none --fair-sched=yes; }
+start_slowly
 
 # Times and sizes that have no pattern take the most room in the store.
 awk 'BEGIN {
@@ -36,7 +21,7 @@ awk 'BEGIN {
     printf "180000%013.0f %d %s\n", time, 40 + rand() * 1461, colors[1 + int(rand() * 3)]
   }
 }' >largest.txt
-call 303 -F trace=@largest.txt "$URL/traces"
+upload 303 largest.txt
 trace=$location
 settings="committed_rate=4000000&committed_burst=9000&peak_rate=8000000&peak_burst=20000&mode=aware"
 for _ in $(seq 8); do call 303 "$trace/runs" -d "$settings"; done
@@ -44,23 +29,25 @@ call 200 "$trace/original"
 cmp reply largest.txt
 call 200 "$trace/runs/1"
 call 200 "$trace/runs/1/marked.csv"
-call 200 "$trace/compare?run=1&run=2&run=3&run=4&run=5&run=6&run=7&run=8"
+call 200 "$trace/compare?$eight_runs"
 call 200 "$trace/smallest-bursts?$settings"
 call 200 "$trace/smallest-rates?$settings"
 
 # A full page of traces, and one of them with the most runs.
 echo "0 1" >small.txt
-for _ in $(seq 50); do call 303 -F trace=@small.txt "$URL/traces"; done
+for _ in $(seq 50); do upload 303 small.txt; done
 most_runs=$location
+
+# One curl is much faster than 1,000, and it repeats a request for each number in a range. The range is after
+# a #, which curl doesn't send, since a run with any field in its address is refused.
 curl -sS -d "$settings&committed_start=4500&peak_start=10000" "$most_runs/runs#[1-1000]" >/dev/null
 call 200 "$URL/"
 call 200 "$most_runs"
 grep -q ">Run 1000<" reply
 
 # Deleting is slowest after a restart, when the packets have to be read from the disk.
-kill $server
-wait $server
-start
+stop_server
+start_slowly
 for doomed in "$trace" "$most_runs"; do
   call 303 -X POST "$doomed/delete"
   call 404 "$doomed"
