@@ -25,24 +25,9 @@
 
 ## Other rules
 
-### Marking
-- A green packet draws on both buckets, and the peak rate can't be below the committed rate.
-- In color-aware mode, a packet that came with no color is green.
-- A rate may be 0, and that bucket then never refills. A burst is at least 1 byte.
-- A packet that's larger than the committed burst is never green, and one that's larger than the peak
-  burst is always red.
-
-### Uploads
-- A packet has 1 to 4,294,967,295 bytes, and a time from 0 to 2^63 - 1 ns. Packets with the same time
-  are marked in the file's order. Blank lines, and anything after a #, are ignored.
-- A trace with a bad line, a time that goes back or no packets is refused whole, and the first bad line
-  is named. Nothing is skipped or sorted.
-- If a file would be refused with a line's number, for any reason, and has a zero byte anywhere, the message
-  says instead that it isn't plain text, and how to save it. A zero byte in a comment doesn't get a file refused.
+### Uploads and runs
 - A trace is named after its file, in at most 255 characters. Each upload is a new trace, even of the
   same file with the same `idempotency-key` header. A run that's sent twice with one key is saved once.
-- A marked trace's CSV is refused as an upload, until it's cut down to the time, size and color, with no
-  heading.
 
 ### Mistakes in the settings
 A run or a search of an unknown trace gets 404, whatever its settings are. A setting that's sent as a file
@@ -53,15 +38,15 @@ the first of these is reported:
 3. A setting that's sent twice.
 4. A value that's missing or out of range. A search has the same messages as a run.
 
-A search ignores all that it's sent for the rates or bursts that it finds.
+A search ignores all that it's sent for the rates or bursts that it finds. A run's form that has both a file
+and a value that isn't UTF-8 gets 400 ahead of the 415 and this list, and doesn't come back.
 
 ### Pages
 - The list of runs and a comparison show each start, or "full" if none was given. A start that equals its
   burst is shown as a number. The form on a run's page holds its starts. On a trace's page, and in the run
   that a search offers, they're blank.
 - A comparison takes 2 to 8 runs, all of one trace.
-- Tables of packets have 200 rows to a page. The CSV has every packet, with the tokens in each bucket
-  before and after it.
+- Tables of packets have 200 rows to a page.
 
 ### Searches
 - In color-blind mode, every packet *needs* both buckets. In color-aware mode, one that arrived yellow
@@ -79,7 +64,6 @@ A search ignores all that it's sent for the rates or bursts that it finds.
   200, and answers for the other bucket.
 - If the committed rate found is above the peak rate found, the offered run's peak rate is raised to match,
   and the page says so. The table and the warning keep the rate found.
-- Every page with an answer says that it holds for buckets that start full.
 - A search saves nothing, and works on a trace that has 1,000 runs. On the largest trace it takes at most 5 s.
 
 ### Limits
@@ -91,4 +75,5 @@ A search ignores all that it's sent for the rates or bursts that it finds.
   are kept in memory and limited only per trace, so one caller can fill the server's memory with them, and
   then anyone's next run may get 507.
 - Only four requests work on traces at once, searches among them. Others wait up to 30 s, and then get 503.
-  Deleting a trace doesn't count as one of them, and a download counts only until it begins to send.
+  Deleting a trace doesn't count as one of them, and a download counts only until it begins to send. It then
+  takes under 1 MB, so downloads have no limit of their own, and slow ones don't hold up other requests.
